@@ -1,0 +1,15 @@
+# Notes
+
+## Open questions about the spec
+- **What counts as deletion history?** To say that an item stopped matching a filter, the package has to remember what it used to match. So the server gives each item *labels*, which are all that a filter sees, and a change of labels counts against the history limit, as a deletion does. An edit that keeps the labels doesn't count, so it never expires a token.
+- **Is the bound a count or an age?** It's a count, since that's what bounds memory. The server chooses it.
+- **May a page hold an item that was deleted while the client was paging?** Yes. It comes with its last value, and a later page removes it. Skipping it would leave the server unsure what the client holds, and so unable to tell an addition from an update.
+- **Is a value that changed and changed back a net change?** It's sent as an update, since overwritten values aren't kept.
+
+## Rules that must always hold
+1. A client that reads to the last page holds exactly the current filtered collection, whatever was written between its pages.
+2. A token that can't be answered correctly gets a demand to start over, and never a partial answer.
+3. Changes are net and truthful: I'm only told to add what I don't hold, and to update or remove what I do.
+4. I'm never told about an item that didn't match my filter, not even its key.
+5. The deletion history never exceeds its limit, and I don't have to start over while it still covers my token.
+6. A page never exceeds the size that I asked for, and paging ends once the writes stop.
