@@ -1,0 +1,89 @@
+// The history of one key, and the net change that it amounts to in a round.
+import ./view { Change, Cursor, Filter, Version }
+
+pub data Item<Labels: Owned, V: Owned> { labels: Labels, value: V }
+
+// A stretch of versions in which a key kept the same labels, or was deleted. Edits overwrite the
+// value, so a state that has ended holds the last one that it had.
+pub data State<Labels: Owned, V: Owned> { since: Version, item: Item<Labels, V>? }
+
+pub type Timeline<Labels: Owned, V: Owned> {
+  pub readonly states: Deque<State<Labels, V>>,  // The oldest is first.
+  pub readonly written: Version,                 // The version of the latest write.
+}
+
+pub fn Timeline.new() -> Timeline<Labels, V> { Timeline { states: Deque(), written: 0 } }
+
+pub fn Timeline.current(self) -> read Item<Labels, V>? { try (try @states.last()).item }
+
+// Records that the key was created or relabeled, or with no item, that it was deleted.
+pub fn Timeline.begin_state(edit self, version: Version, take item: Item<Labels, V>?) {
+  require version > @written
+
+  @states.push_back(State { since: version, item })
+  @written = version
+}
+
+// Records a new value for an item that keeps its labels.
+pub fn Timeline.overwrite(edit self, version: Version, take value: V) {
+  require version > @written and @current() is not none
+
+  edit item = @states[@states.size - 1].item else panic("the key has a current item")
+  item.value = value
+  @written = version
+}
+
+// The number of states that began at or before a version.
+fn Timeline.states_until(self, version: Version) -> Size {
+  var low = 0, high = @states.size
+  while low < high {
+    decreases high - low
+
+    middle = low + (high - low) / 2
+    if @states[middle].since <= version { low = middle + 1 } else { high = middle }
+  }
+
+  low
+}
+
+fn Timeline.state_at(self, version: Version) -> read State<Labels, V>? {
+  @states.get(@states_until(version) - 1)
+}
+
+// The key's item at a version, if it matched the filter then.
+fn Timeline.visible_at<Labels: Owned, V: Owned, F: Filter<Labels>>(
+  self,
+  version: Version,
+  filter: F,
+) -> read Item<Labels, V>? {
+  item = try (try @state_at(version)).item
+  if filter.matches(item.labels) { item } else { none }
+}
+
+// The version at which a round reports this key.
+//
+// If the key began a state during the round, it's the start of the last one, which later writes
+// can't move. So whether the client holds the key always follows from its cursor. Otherwise it's
+// the latest write, which can move past the round's end, but that only puts off an update.
+pub fn Timeline.due(self, round: Cursor) -> Version {
+  if @state_at(round.to) is some(state) and state.since > round.from {
+    state.since
+  } else {
+    @written
+  }
+}
+
+// The net effect of a round in which this key was written.
+pub fn Timeline.net_change<Labels: Owned, V: Owned + Copy, K: Owned + Copy, F: Filter<Labels>>(
+  self,
+  key: K,
+  round: Cursor,
+  filter: F,
+) -> Change<K, V>? {
+  was_visible = @visible_at(round.from, filter) is not none
+  if @visible_at(round.to, filter) is some(item) {
+    if was_visible { :updated(key, item.value) } else { :added(key, item.value) }
+  } else {
+    if was_visible { :removed(key) } else { none }
+  }
+}

@@ -1,0 +1,41 @@
+import ./helpers { Color, not_blue, only_red }
+
+fn round(from: Version, to: Version) -> Cursor { Cursor { from, at: from, to } }
+
+// Created red at 1, edited at 2, turned green at 4, deleted at 6, created red at 8, edited at 9.
+fn eventful() -> Timeline<Color, Text> {
+  var timeline = Timeline<Color, Text>.new()
+  timeline.begin_state(1, Item<Color, Text> { labels: :red, value: "draft" })
+  timeline.overwrite(2, "first")
+  timeline.begin_state(4, Item<Color, Text> { labels: :green, value: "second" })
+  timeline.begin_state(6, none)
+  timeline.begin_state(8, Item<Color, Text> { labels: :red, value: "draft" })
+  timeline.overwrite(9, "third")
+  timeline
+}
+
+test "an item that's created and edited is one addition" {
+  expect eventful().net_change(7, round(0, 3), only_red) == :added(7, "first")
+}
+
+test "a new label is a removal only where it stops matching" {
+  expect eventful().net_change(7, round(3, 4), only_red) == :removed(7)
+  expect eventful().net_change(7, round(3, 4), not_blue) == :updated(7, "second")
+}
+
+test "an item that was in the view at neither end isn't reported" {
+  expect eventful().net_change(7, round(0, 6), only_red) is none
+  expect eventful().net_change(7, round(4, 6), only_red) is none
+}
+
+test "an item that's deleted and created again is one update" {
+  expect eventful().net_change(7, round(2, 9), only_red) == :updated(7, "third")
+}
+
+test "a key is due when its last state in the round began, or else at its latest write" {
+  expect eventful().due(round(0, 3)) == 1
+  expect eventful().due(round(0, 7)) == 6
+  expect eventful().due(round(0, 9)) == 8
+  expect eventful().due(round(8, 9)) == 9
+  expect eventful().due(round(1, 3)) == 9
+}

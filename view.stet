@@ -1,0 +1,18 @@
+// The terms that the package's modules share: what a client wants, how far it has read, and what
+// it's told.
+
+// Writes are numbered from 1, and a collection's version is the number of its latest write.
+pub type Version = Int where it >= 0
+
+// Chooses the items that a client wants. The answer must depend only on the filter and the labels.
+pub trait Filter<Labels> { matches(self, labels: Labels) -> Bool uses nothing }
+
+// What a client has to do to its copy of one item.
+pub type Change<K, V> = added(K, V) | updated(K, V) | removed(K)
+
+// How far a client has read. It catches up in rounds, each of which takes it from its view at
+// version `from` to its view at version `to`. Both stay fixed however many pages the round takes,
+// and later writes wait for the next round.
+//
+// Within a round, each key's net change is due at one version, and those up to `at` have been sent.
+pub data Cursor { from: Version, at: Version, to: Version } where from <= at <= to
