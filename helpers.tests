@@ -1,5 +1,5 @@
 // What the tests share: items that are labeled with a color, and a filter that picks some colors.
-import ./view { Filter }
+import ./view { Change, Filter }
 
 pub type Color = red | green | blue
 
@@ -11,3 +11,18 @@ pub Colors is Filter<Color> {
 
 pub const only_red = Colors { wanted: [:red] }
 pub const not_blue = Colors { wanted: [:red, :green] }
+
+// Applies a page as a strict client would, which fails the test on a change that isn't truthful.
+pub fn apply_strictly<K: Key + Owned + Copy, V: Owned + Copy>(
+  edit held: Map<K, V>,
+  changes: [Change<K, V>],
+) {
+  var seen = Set<K>()
+  for change in changes {
+    match change {
+      :added(key, value) => expect seen.add(key) and held.put(key, value) is none
+      :updated(key, value) => expect seen.add(key) and held.put(key, value) is not none
+      :removed(key) => expect seen.add(key) and held.swap_remove(key) is not none
+    }
+  }
+}

@@ -16,6 +16,11 @@ pub fn Timeline.new() -> Timeline<Labels, V> { Timeline { states: Deque(), writt
 
 pub fn Timeline.current(self) -> read Item<Labels, V>? { try (try @states.last()).item }
 
+// The version of the latest write, if that was an edit and didn't begin a state.
+pub fn Timeline.last_edit(self) -> Version? {
+  if (try @states.last()).since < @written { @written } else { none }
+}
+
 // Records that the key was created or relabeled, or with no item, that it was deleted.
 pub fn Timeline.begin_state(edit self, version: Version, take item: Item<Labels, V>?) {
   require version > @written

@@ -16,3 +16,6 @@ pub type Change<K, V> = added(K, V) | updated(K, V) | removed(K)
 //
 // Within a round, each key's net change is due at one version, and those up to `at` have been sent.
 pub data Cursor { from: Version, at: Version, to: Version } where from <= at <= to
+
+// Where a client that holds nothing begins.
+pub const start = Cursor { from: 0, at: 0, to: 0 }
