@@ -14,12 +14,27 @@ pub type Journal<K: Key + Owned + Copy, Labels: Owned + Copy + Equal, V: Owned +
 
   // Has each version at which a key can be due: the start of each state, and its latest write.
   log: SortedMap<Version, K>,
+
+  // The key of each state that's kept though its item was deleted or relabeled, oldest first.
+  history: Deque<K>,
+  pub readonly history_limit: Size,
+
+  // Views at this version and later can still be worked out.
+  pub readonly horizon: Version,
   pub readonly version: Version,
   pub readonly size: Size,
 }
 
-pub fn Journal.new() -> Journal<K, Labels, V> {
-  Journal { timelines: Map(), log: SortedMap.new(), version: 0, size: 0 }
+pub fn Journal.new(history_limit: Size) -> Journal<K, Labels, V> {
+  Journal {
+    timelines: Map(),
+    log: SortedMap.new(),
+    history: Deque(),
+    history_limit,
+    horizon: 0,
+    version: 0,
+    size: 0,
+  }
 }
 
 pub fn Journal.get(self, key: K) -> read Item<Labels, V>? { (try @timelines.get(key)).current() }
@@ -38,7 +53,7 @@ pub fn Journal.put(edit self, key: K, take labels: Labels, take value: V) {
     timeline.begin_state(@version, Item { labels, value })
   }
 
-  if is_new { @size += 1 }
+  if is_new { @size += 1 } else if not keeps_labels { @add_to_history(key) }
 }
 
 // Returns false if there was no such item.
@@ -50,7 +65,22 @@ pub fn Journal.remove(edit self, key: K) -> Bool {
   log_write(edit @log, key, @version, replaces: timeline.last_edit())
   timeline.begin_state(@version, none)
   @size -= 1
+  @add_to_history(key)
   true
+}
+
+fn Journal.add_to_history(edit self, key: K) {
+  @history.push_back(key)
+  if @history.size <= @history_limit { return }
+
+  oldest = @history.pop_front() else panic("the history is over its limit")
+  edit timeline = @timelines[oldest]
+  @horizon = timeline.states[1].since
+  _ = @log.remove(timeline.forget_oldest())
+
+  // A deletion says nothing once the state before it is gone.
+  if timeline.states[0].item is none { _ = @log.remove(timeline.forget_oldest()) }
+  if timeline.states.is_empty() { _ = @timelines.swap_remove(oldest) }
 }
 
 fn log_write<K: Owned + Copy>(
@@ -63,14 +93,23 @@ fn log_write<K: Owned + Copy>(
   _ = log.put(version, key)
 }
 
-// The next page for a client. It has read to the end if the new cursor is at the current version.
+// Whether the views at both ends of the client's round can still be worked out. The one at version
+// 0 always can, since it's empty.
+pub fn Journal.can_answer(self, cursor: Cursor) -> Bool {
+  [cursor.from, cursor.to].all(version => version == 0 or version >= @horizon)
+}
+
+// The next page for a client, or none if its cursor is too old. It has read to the end if the new
+// cursor is at the current version.
 pub fn Journal.read_page<K, Labels, V, F: Filter<Labels>>(
   self,
   cursor: Cursor,
   filter: F,
   page_size: PageSize,
-) -> Batch<K, V> {
+) -> Batch<K, V>? {
   require cursor.to <= @version
+
+  if not @can_answer(cursor) { return none }
 
   round = @round_for(cursor)
   var changes = List<Change<K, V>>()

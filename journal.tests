@@ -4,34 +4,38 @@ import ./view { start }
 
 type Numbers = Journal<Int, Color, Int>
 
-fn three_red() -> Numbers {
-  var journal = Numbers.new()
+fn red_page(journal: Numbers, cursor: Cursor, page_size: PageSize) -> Batch<Int, Int> {
+  journal.read_page(cursor, only_red, page_size) else panic("the cursor is too old")
+}
+
+fn three_red(history_limit: Size = 2) -> Numbers {
+  var journal = Numbers.new(history_limit)
   for key in 1..=3 { journal.put(key, :red, key * 10) }
   journal
 }
 
 test "a page resumes where the last one stopped, and a full last page is known to be last" {
   journal = three_red()
-  first = journal.read_page(start, only_red, 2)
+  first = red_page(journal, start, 2)
   expect first.changes == [:added(1, 10), :added(2, 20)] and first.cursor.at < journal.version
-  second = journal.read_page(first.cursor, only_red, 1)
+  second = red_page(journal, first.cursor, 1)
   expect second.changes == [:added(3, 30)] and second.cursor.at == journal.version
 }
 
 test "an unsent item that's edited between pages still arrives as an addition" {
   var journal = three_red()
-  first = journal.read_page(start, only_red, 2)
+  first = red_page(journal, start, 2)
   journal.put(3, :red, 31)
-  expect journal.read_page(first.cursor, only_red, 9).changes == [:added(3, 31)]
+  expect red_page(journal, first.cursor, 9).changes == [:added(3, 31)]
 }
 
 test "items that are deleted between pages are removed, whether or not they'd been sent" {
   var journal = three_red()
-  first = journal.read_page(start, only_red, 2)
+  first = red_page(journal, start, 2)
   expect journal.remove(1) and journal.remove(3)
-  second = journal.read_page(first.cursor, only_red, 9)
+  second = red_page(journal, first.cursor, 9)
   expect second.changes == [:added(3, 30)]
-  expect journal.read_page(second.cursor, only_red, 9).changes == [:removed(1), :removed(3)]
+  expect red_page(journal, second.cursor, 9).changes == [:removed(1), :removed(3)]
 }
 
 test "a write that changes nothing isn't recorded" {
@@ -47,16 +51,62 @@ test "edits don't make the log grow" {
   expect journal.log.size == 4
 }
 
+test "a cursor is answered until one removal more than the limit has happened" {
+  var journal = three_red(history_limit: 2)
+  cursor = red_page(journal, start, 9).cursor
+  expect journal.remove(1)
+  journal.put(2, :blue, 20)
+  expect red_page(journal, cursor, 9).changes == [:removed(1), :removed(2)]
+  expect journal.remove(3)
+  expect journal.read_page(cursor, only_red, 9) is none
+}
+
+test "additions and edits never expire a cursor, even with no history" {
+  var journal = three_red(history_limit: 0)
+  cursor = red_page(journal, start, 9).cursor
+  for value in 0..1000 { journal.put(1, :red, value) }
+  journal.put(4, :red, 40)
+  expect red_page(journal, cursor, 9).changes == [:updated(1, 999), :added(4, 40)]
+}
+
+test "a first sync isn't held back by what was forgotten before it began" {
+  var journal = three_red(history_limit: 0)
+  expect journal.remove(2)
+  first = red_page(journal, start, 1)
+  expect first.changes + red_page(journal, first.cursor, 1).changes
+    == [:added(1, 10), :added(3, 30)]
+}
+
+test "a cursor can expire between pages" {
+  var journal = three_red(history_limit: 0)
+  first = red_page(journal, start, 1)
+  expect journal.remove(1)
+  expect journal.read_page(first.cursor, only_red, 9) is none
+}
+
+test "forgotten keys leave nothing behind" {
+  var journal = Numbers.new(5)
+  for key in 0..1000 {
+    journal.put(key, :red, 0)
+    journal.put(key, :blue, 0)
+    journal.put(key, :blue, 1)
+    expect journal.remove(key)
+  }
+
+  expect journal.history.size == 5 and journal.timelines.size == 3 and journal.log.size == 8
+}
+
 // The model keeps a whole copy of the collection after every write, and compares copies.
 data Row { color: Color, value: Int, written: Int }
 
-type Model { copies: List<Map<Int, Row>> = [Map()] }
+type Model { history_limit: Size, copies: List<Map<Int, Row>> = [Map()], removals: List<Int> = [] }
 
 fn Model.version(self) -> Int { @copies.size - 1 }
 
 fn Model.put(edit self, key: Int, color: Color, value: Int) {
   var rows = copy @copies[@version()]
   if rows.get(key) is some(row) and row.color == color and row.value == value { return }
+  if rows.get(key) is some(row) and row.color != color { @removals.push(@copies.size) }
   rows[key] = Row { color, value, written: @copies.size }
   @copies.push(rows)
 }
@@ -64,8 +114,13 @@ fn Model.put(edit self, key: Int, color: Color, value: Int) {
 fn Model.remove(edit self, key: Int) -> Bool {
   var rows = copy @copies[@version()]
   if rows.swap_remove(key) is none { return false }
+  @removals.push(@copies.size)
   @copies.push(rows)
   true
+}
+
+fn Model.remembers(self, version: Int) -> Bool {
+  @removals.count(removal => removal > version) <= @history_limit
 }
 
 fn Model.view(self, version: Int, filter: Colors) -> Map<Int, Row> {
@@ -93,14 +148,21 @@ fn Model.net_changes(self, since: Int, filter: Colors) -> Set<Change<Int, Int>> 
 
 type Client { filter: Colors, cursor: Cursor = start, held: Map<Int, Int> = Map() }
 
-// Reads and applies one page, and returns its changes.
+// Reads and applies one page, and returns its changes. If it has to start over, it returns none.
 fn Client.read(
   edit self,
   journal: Numbers,
   model: Model,
   page_size: PageSize,
-) -> List<Change<Int, Int>> {
-  batch = journal.read_page(@cursor, @filter, page_size)
+) -> List<Change<Int, Int>>? {
+  oldest_needed = if @cursor.from > 0 { @cursor.from } else { @cursor.to }
+  answer = journal.read_page(@cursor, @filter, page_size)
+  expect (answer is not none) == (@cursor == start or model.remembers(oldest_needed))
+  batch = answer else {
+    self = Client { filter: @filter }
+    return none
+  }
+
   expect batch.changes.size <= page_size
   apply_strictly(edit @held, batch.changes)
   @cursor = batch.cursor
@@ -115,9 +177,10 @@ fn Client.read(
 // Reads to the end with no writes in between.
 fn Client.catch_up(edit self, journal: Numbers, model: Model, page_size: PageSize) {
   before = @cursor
-  var changes = @read(journal, model, page_size), pages = 1
+  var changes = @read(journal, model, page_size) else return
+  var pages = 1
   while @cursor.at < journal.version {
-    changes.append(@read(journal, model, page_size))
+    changes.append(@read(journal, model, page_size) else panic("nothing was written since"))
     pages += 1
     expect pages <= 2 * key_count
   }
@@ -132,7 +195,9 @@ fn Client.catch_up(edit self, journal: Numbers, model: Model, page_size: PageSiz
 const key_count = 6
 
 test "clients that page while others write agree with the model" (seed: u64) {
-  var rng = random.new(seed), journal = Numbers.new(), model = Model {}
+  var rng = random.new(seed)
+  history_limit = [0, 1, 3, 8, 1000][rng.below(5)]
+  var journal = Numbers.new(history_limit), model = Model { history_limit }
   var clients = [Client { filter: only_red }, Client { filter: not_blue }]
   for _ in 0..300 {
     key = rng.below(key_count)
@@ -153,5 +218,10 @@ test "clients that page while others write agree with the model" (seed: u64) {
 
     rows = model.copies[model.version()]
     expect journal.size == rows.size and journal.get(key)?.value == rows.get(key)?.value
+
+    // What's kept beyond the items is at most two entries for each removal in the history.
+    expect journal.history.size == min(history_limit, model.removals.size)
+    expect journal.timelines.size <= rows.size + journal.history.size
+    expect journal.log.size <= 2 * (rows.size + journal.history.size)
   }
 }

@@ -38,6 +38,13 @@ pub fn Timeline.overwrite(edit self, version: Version, take value: V) {
   @written = version
 }
 
+// Drops the oldest state, and returns the version at which it began.
+pub fn Timeline.forget_oldest(edit self) -> Version {
+  require @states.size > 0
+
+  (@states.pop_front() else panic("the timeline has a state")).since
+}
+
 // The number of states that began at or before a version.
 fn Timeline.states_until(self, version: Version) -> Size {
   var low = 0, high = @states.size
