@@ -1,11 +1,12 @@
 // What the tests share: items that are labeled with a color, and a filter that picks some colors.
+import bytes { Bytes }
 import ./view { Change, Filter }
 
 pub type Color = red | green | blue
 
-pub data Colors { wanted: List<Color> }
+pub data Colors is Bytes { wanted: List<Color> }
 
-pub Colors is Filter<Color> {
+pub Colors is Filter {
   fn matches(self, labels: Color) -> Bool { @wanted.has(labels) }
 }
 

@@ -101,7 +101,7 @@ pub fn Journal.can_answer(self, cursor: Cursor) -> Bool {
 
 // The next page for a client, or none if its cursor is too old. It has read to the end if the new
 // cursor is at the current version.
-pub fn Journal.read_page<K, Labels, V, F: Filter<Labels>>(
+pub fn Journal.read_page<K, Labels, V, F: Filter of Labels>(
   self,
   cursor: Cursor,
   filter: F,

@@ -7,7 +7,7 @@ pub data Item<Labels: Owned, V: Owned> { labels: Labels, value: V }
 // value, so a state that has ended holds the last one that it had.
 pub data State<Labels: Owned, V: Owned> { since: Version, item: Item<Labels, V>? }
 
-pub type Timeline<Labels: Owned, V: Owned> {
+pub type Timeline<Labels: Owned + Copy + Equal, V: Owned + Copy> {
   pub readonly states: Deque<State<Labels, V>>,  // The oldest is first.
   pub readonly written: Version,                 // The version of the latest write.
 }
@@ -63,7 +63,7 @@ fn Timeline.state_at(self, version: Version) -> read State<Labels, V>? {
 }
 
 // The key's item at a version, if it matched the filter then.
-fn Timeline.visible_at<Labels: Owned, V: Owned, F: Filter<Labels>>(
+fn Timeline.visible_at<Labels, V, F: Filter of Labels>(
   self,
   version: Version,
   filter: F,
@@ -86,7 +86,7 @@ pub fn Timeline.due(self, round: Cursor) -> Version {
 }
 
 // The net effect of a round in which this key was written.
-pub fn Timeline.net_change<Labels: Owned, V: Owned + Copy, K: Owned + Copy, F: Filter<Labels>>(
+pub fn Timeline.net_change<Labels, V, K: Owned + Copy, F: Filter of Labels>(
   self,
   key: K,
   round: Cursor,

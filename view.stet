@@ -5,7 +5,10 @@
 pub type Version = Int where it >= 0
 
 // Chooses the items that a client wants. The answer must depend only on the filter and the labels.
-pub trait Filter<Labels> { matches(self, labels: Labels) -> Bool uses nothing }
+pub trait Filter {
+  type Labels: Owned + Copy + Equal
+  matches(self, labels: Self.Labels) -> Bool uses nothing
+}
 
 // What a client has to do to its copy of one item.
 pub type Change<K, V> = added(K, V) | updated(K, V) | removed(K)

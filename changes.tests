@@ -1,0 +1,141 @@
+import sim
+import tasks
+import ./helpers { Color, Colors, apply_strictly, not_blue, only_red }
+
+type Fruit = Collection<Text, Int, Colors>
+
+fn stocked(history_limit: Size = 10) -> Fruit {
+  var fruit = Fruit.new(history_limit)
+  fruit.put("apple", :red, 1)
+  fruit.put("cherry", :red, 2)
+  fruit.put("lime", :green, 3)
+  fruit
+}
+
+fn red_page(fruit: Fruit, token: Str?, page_size: PageSize = 10) -> Page<Text, Int> {
+  :page(page) = fruit.changes_since(token, only_red, page_size) else panic("it has to start over")
+  page
+}
+
+test "a returning client gets the net changes to its view, and nothing about other items" {
+  var fruit = stocked()
+  first = red_page(fruit, none)
+  expect first.changes == [:added("apple", 1), :added("cherry", 2)] and not first.has_more
+
+  fruit.put("apple", :green, 1)
+  fruit.put("cherry", :red, 4)
+  fruit.put("cherry", :red, 5)
+  fruit.put("plum", :red, 6)
+  fruit.put("tomato", :red, 7)
+  fruit.remove("tomato")
+  fruit.remove("lime")
+  second = red_page(fruit, first.token)
+  expect second.changes == [:removed("apple"), :updated("cherry", 5), :added("plum", 6)]
+  expect red_page(fruit, second.token) == Page { changes: [], token: second.token, has_more: false }
+  expect fruit.size() == 3 and fruit.get("cherry") == 5 and fruit.get("lime") is none
+}
+
+test "a page isn't the last if a write came after its round began" {
+  var fruit = stocked()
+  first = red_page(fruit, none, page_size: 1)
+  fruit.put("apple", :red, 9)
+  second = red_page(fruit, first.token, page_size: 1)
+  third = red_page(fruit, second.token, page_size: 1)
+  expect first.has_more and second.has_more and not third.has_more
+  expect third.changes == [:updated("apple", 9)]
+}
+
+test "a request can be repeated" {
+  fruit = stocked()
+  token = red_page(fruit, none, page_size: 1).token
+  expect red_page(fruit, token) == red_page(fruit, token)
+}
+
+test "a token that the history doesn't cover gets a demand to start over" {
+  var fruit = stocked(history_limit: 1)
+  token = red_page(fruit, none).token
+  fruit.remove("apple")
+  fruit.remove("lime")
+  expect fruit.changes_since(token, only_red, 10) == :start_over(:too_old)
+  expect red_page(fruit, none).changes == [:added("cherry", 2)]
+}
+
+test "an empty page renews a token, so other people's deletions don't expire it" {
+  var fruit = stocked(history_limit: 1), token = red_page(fruit, none).token
+  for _ in 0..10 {
+    fruit.put("sloe", :blue, 0)
+    fruit.remove("sloe")
+    page = red_page(fruit, token)
+    expect page.changes.is_empty()
+    token = page.token
+  }
+}
+
+test "a token is only good for its own filter and collection" {
+  fruit = stocked()
+  token = red_page(fruit, none).token
+  expect fruit.changes_since(token, not_blue, 10) == :start_over(:unrecognized)
+  expect stocked().changes_since(token, only_red, 10) == :start_over(:unrecognized)
+  expect fruit.changes_since("", only_red, 10) == :start_over(:unrecognized)
+}
+
+test "an answer can be sent as JSON" {
+  changes: List<Change<Text, Int>> = [:added("a", 1), :updated("b", 2), :removed("c")]
+  expect json.encode(Answer<Text, Int>.page(Page { changes, token: "t", has_more: false }))
+    == `{"page":{"changes":[{"added":["a",1]},{"updated":["b",2]},{"removed":"c"}],`
+      + `"token":"t","has_more":false}}`
+  expect json.encode(Answer<Text, Int>.start_over(:too_old)) == `{"start_over":"too_old"}`
+}
+
+shared port Shop = Server { write, answer }
+
+type Server { fruit: Fruit, expected: Map<Text, Int> = Map() }
+
+fn Server.write(edit self, key: Str, color: Color?, value: Int) {
+  if color is some(labels) { @fruit.put(key, labels, value) } else { @fruit.remove(key) }
+  if color == :red { @expected[key] = value } else { @expected.swap_remove(key) }
+}
+
+// Also returns the view that a client should hold after a last page.
+fn Server.answer(self, token: Str?) -> (Answer<Text, Int>, Map<Text, Int>) {
+  (@fruit.changes_since(token, only_red, 2), @expected)
+}
+
+fn keep_writing() {
+  for value in 0..20 {
+    Shop.write("item {Sim.below(6)}", Color.all.get(Sim.below(4)), value)
+    _ = tasks.sleep(1ms)
+  }
+}
+
+fn keep_syncing() {
+  var held = Map<Text, Int>(), token: Text? = none, syncs = 0
+  while syncs < 8 {
+    (answer, expected) = Shop.answer(token)
+    match answer {
+      :page(page) => {
+        apply_strictly(edit held, page.changes)
+        token = page.token
+        if not page.has_more {
+          expect held == expected
+          syncs += 1
+        }
+      }
+      :start_over(reason) => {
+        expect reason == :too_old
+        held.clear()
+        token = none
+      }
+    }
+
+    _ = tasks.sleep(Duration.from_ms(Sim.below(4)))
+  }
+}
+
+test "several tasks write and sync at the same time" with Shop = Server { fruit: Fruit.new(4) } {
+  simulate(only: [], () => {
+    _ = tasks.map([true, true, false, false, false], is_writer => {
+      if is_writer { keep_writing() } else { keep_syncing() }
+    })
+  })
+}
