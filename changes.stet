@@ -7,6 +7,7 @@ pub module
 
 import bytes { Anywhere, Bytes }
 import json { Json }
+import sha256
 import ./journal { Journal }
 import ./tokens { Signer }
 import ./view
@@ -72,7 +73,44 @@ pub fn Collection.changes_since(self, token: Str?, filter: F, page_size: PageSiz
   batch = @journal.read_page(cursor, filter, page_size) else return :start_over(:too_old)
   :page(Page {
     changes: batch.changes,
-    token: @signer.issue(batch.cursor, encoded_filter),
+    token: @signer.issue(@journal.version, batch.cursor, encoded_filter),
     has_more: batch.cursor.at < @journal.version,
   })
+}
+
+// The bytes aren't a save of a collection with these types, or have changed since.
+pub data BadSave {}
+
+BadSave is Shown {
+  fn text(self) -> LogLine { "the saved collection is damaged, or has other types" }
+}
+
+const checksum_size = 32
+
+// The whole collection as bytes, so that its tokens can outlive a restart. They include deleted
+// items and the secrets that sign tokens, so keep them from clients.
+pub fn Collection.save<K: Bytes<Anywhere>, V: Bytes<Anywhere>, F: Filter of Bytes<Anywhere>>(
+  self,
+) -> List<u8> {
+  var saved = bytes.encode(@signer)
+  bytes.encode_to(@journal, edit saved)
+  saved.extend(sha256.sha256(saved))
+  saved
+}
+
+// Reads what `save` returned. The save needn't be the latest: a token that was issued after a write
+// that it lacks gets a demand to start over, and earlier ones go on working.
+pub fn Collection.restore<K: Bytes<Anywhere>, V: Bytes<Anywhere>, F: Filter of Bytes<Anywhere>>(
+  saved: [u8],
+  history_limit: Size,
+) -> Collection<K, V, F> fails BadSave uses Random {
+  contents = saved.slice(0, saved.size - checksum_size) else fail BadSave {}
+  if sha256.sha256(contents)[..] != saved[contents.size..] { fail BadSave {} }
+
+  var at = 0
+  var signer = bytes.try_decode_at<Signer>(contents, edit at) else fail BadSave {}
+  var restored = bytes.try_decode<Journal<K, F.Labels, V>>(contents[at..]) else fail BadSave {}
+  restored.set_history_limit(history_limit)
+  signer.begin_epoch(restored.version)
+  Collection { journal: restored, signer }
 }

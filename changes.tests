@@ -87,6 +87,70 @@ test "an answer can be sent as JSON" {
   expect json.encode(Answer<Text, Int>.start_over(:too_old)) == `{"start_over":"too_old"}`
 }
 
+test "a token outlives restarts, even in the middle of a sync" {
+  var fruit = stocked()
+  first = red_page(fruit, none, page_size: 1)
+  fruit.remove("apple")
+  fruit = Fruit.restore(fruit.save(), 10)
+  fruit.put("plum", :red, 6)
+  second = red_page(fruit, first.token)
+  expect second.changes == [:added("cherry", 2)]
+  fruit = Fruit.restore(fruit.save(), 10)
+  expect red_page(fruit, second.token).changes == [:removed("apple"), :added("plum", 6)]
+}
+
+test "a token that saw a write which a restart lost is refused, however many writes follow" {
+  var fruit = stocked()
+  saved = fruit.save()
+  before = red_page(fruit, none, page_size: 1)
+  fruit.put("cherry", :red, 99)
+
+  // The first of these ends at the saved version, but its page has the value that will be lost.
+  after = [red_page(fruit, before.token), red_page(fruit, none)]
+  expect after[0].changes == [:added("cherry", 99)]
+
+  fruit = Fruit.restore(saved, 10)
+  for value in 0..3 {
+    for page in after {
+      expect fruit.changes_since(page.token, only_red, 10) == :start_over(:unrecognized)
+    }
+
+    expect red_page(fruit, before.token).changes == [:added("cherry", 2)]
+    fruit.put("lime", :green, value)
+  }
+}
+
+test "two restores of one save share the tokens from before their writes, and no others" {
+  saved = stocked().save()
+  var one = Fruit.restore(saved, 10), other = Fruit.restore(saved, 10)
+  token = red_page(one, none).token
+  one.remove("apple")
+  other.remove("cherry")
+  expect red_page(other, token).changes == [:removed("cherry")]
+  expect other.changes_since(red_page(one, token).token, only_red, 10) == :start_over(:unrecognized)
+}
+
+test "a restore can lower the history limit" {
+  var fruit = stocked()
+  token = red_page(fruit, none).token
+  for key in ["apple", "cherry", "lime"] { fruit.remove(key) }
+  expect red_page(Fruit.restore(fruit.save(), 3), token).changes.size == 2
+  expect Fruit.restore(fruit.save(), 2).changes_since(token, only_red, 10) == :start_over(:too_old)
+  expect Fruit.restore(fruit.save(), 0).journal.horizon == fruit.journal.version
+}
+
+test "a save that's damaged, cut short or of other types is refused" {
+  saved = stocked().save()
+  for at in 0..saved.size {
+    var damaged = copy saved
+    damaged[at] ^= 1
+    expect Fruit.restore(damaged, 10) fails BadSave {}
+    expect Fruit.restore(saved[..at], 10) fails BadSave {}
+  }
+
+  expect Collection<Int, Int, Colors>.restore(saved, 10) fails BadSave {}
+}
+
 shared port Shop = Server { write, answer }
 
 type Server { fruit: Fruit, expected: Map<Text, Int> = Map() }

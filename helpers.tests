@@ -4,6 +4,8 @@ import ./view { Change, Filter }
 
 pub type Color = red | green | blue
 
+pub Color is Bytes
+
 pub data Colors is Bytes { wanted: List<Color> }
 
 pub Colors is Filter {

@@ -1,5 +1,6 @@
 // The collection itself: every key's timeline, and a log that finds the keys written in a round.
 // It uses no ports, and deals in cursors and not tokens.
+import bytes { Anywhere, Bytes }
 import sorted { SortedMap }
 import ./timeline { Item, Timeline }
 import ./view { Change, Cursor, Filter, Version }
@@ -24,6 +25,8 @@ pub type Journal<K: Key + Owned + Copy, Labels: Owned + Copy + Equal, V: Owned +
   pub readonly version: Version,
   pub readonly size: Size,
 }
+
+pub Journal<K: Bytes<Anywhere>, Labels: Bytes<Anywhere>, V: Bytes<Anywhere>> is Bytes<Anywhere>
 
 pub fn Journal.new(history_limit: Size) -> Journal<K, Labels, V> {
   Journal {
@@ -71,8 +74,19 @@ pub fn Journal.remove(edit self, key: K) -> Bool {
 
 fn Journal.add_to_history(edit self, key: K) {
   @history.push_back(key)
-  if @history.size <= @history_limit { return }
+  if @history.size > @history_limit { @forget_oldest() }
+}
 
+pub fn Journal.set_history_limit(edit self, history_limit: Size) {
+  @history_limit = history_limit
+  while @history.size > history_limit {
+    decreases @history.size
+
+    @forget_oldest()
+  }
+}
+
+fn Journal.forget_oldest(edit self) {
   oldest = @history.pop_front() else panic("the history is over its limit")
   edit timeline = @timelines[oldest]
   @horizon = timeline.states[1].since

@@ -1,4 +1,5 @@
 // The history of one key, and the net change that it amounts to in a round.
+import bytes { Anywhere, Bytes }
 import ./view { Change, Cursor, Filter, Version }
 
 pub data Item<Labels: Owned, V: Owned> { labels: Labels, value: V }
@@ -11,6 +12,8 @@ pub type Timeline<Labels: Owned + Copy + Equal, V: Owned + Copy> {
   pub readonly states: Deque<State<Labels, V>>,  // The oldest is first.
   pub readonly written: Version,                 // The version of the latest write.
 }
+
+pub Timeline<Labels: Bytes<Anywhere>, V: Bytes<Anywhere>> is Bytes<Anywhere>
 
 pub fn Timeline.new() -> Timeline<Labels, V> { Timeline { states: Deque(), written: 0 } }
 

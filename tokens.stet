@@ -2,7 +2,7 @@
 //
 // A cursor only means something for one collection and one filter, and a forged one could read
 // deleted values out of the history. So a token is signed, together with its filter.
-import bytes
+import bytes { Bytes }
 import codec
 import sha256
 import ./view { Cursor, Version }
@@ -10,14 +10,29 @@ import ./view { Cursor, Version }
 const secret_size = 32
 const signature_size = 16
 
-pub type Signer { secret: List<u8> }
+// The versions that one run of the server wrote, and the secret that signs tokens issued at them.
+data Epoch { first_version: Version, secret: List<u8> }
 
-pub fn Signer.new() -> Signer { Signer { secret: Random.bytes(secret_size) } }
+pub type Signer { epochs: List<Epoch> }  // The oldest is first, and begins at version 0.
 
-// `filter` is the filter's encoding, which is signed but not sent.
-pub fn Signer.issue(self, cursor: Cursor, filter: [u8]) -> Text {
-  payload = bytes.encode((cursor.from, cursor.at, cursor.to))
-  codec.base64_url(concat([signature(@secret, payload, filter), payload]))
+pub Signer is Bytes
+
+pub fn Signer.new() -> Signer {
+  Signer { epochs: [Epoch { first_version: 0, secret: Random.bytes(secret_size) }] }
+}
+
+// Changes the secret for the versions after a restored one. Writes that the save missed had those
+// same numbers, so tokens that saw them have to stop working.
+pub fn Signer.begin_epoch(edit self, restored: Version) {
+  @epochs.retain(epoch => epoch.first_version <= restored)
+  @epochs.push(Epoch { first_version: restored + 1, secret: Random.bytes(secret_size) })
+}
+
+// `version` is the collection's, and may be past the cursor's end. It's what the token vouches for,
+// since a page has the latest values. `filter` is the filter's encoding, which isn't sent.
+pub fn Signer.issue(self, version: Version, cursor: Cursor, filter: [u8]) -> Text {
+  payload = bytes.encode((version, cursor.from, cursor.at, cursor.to))
+  codec.base64_url(concat([@signature(version, payload, filter), payload]))
 }
 
 // Returns none unless this signer issued the token for this filter.
@@ -26,14 +41,15 @@ pub fn Signer.check(self, token: Str, filter: [u8]) -> Cursor? {
   if decoded.size < signature_size { return none }
 
   payload = decoded[signature_size..]
-  (from, at, to) = try bytes.try_decode<(Version, Version, Version)>(payload)
-  expected = signature(@secret, payload, filter)
+  (version, from, at, to) = try bytes.try_decode<(Version, Version, Version, Version)>(payload)
+  expected = @signature(version, payload, filter)
   if not sha256.constant_time_eq(decoded[..signature_size], expected) { return none }
 
   Cursor { from, at, to }
 }
 
 // A payload's encoding says where it ends, so no two pairs are joined into the same bytes.
-fn signature(secret: [u8], payload: [u8], filter: [u8]) -> List<u8> {
-  copy sha256.hmac_bytes(secret, concat([payload, filter]))[..signature_size]
+fn Signer.signature(self, version: Version, payload: [u8], filter: [u8]) -> List<u8> {
+  epoch = @epochs[@epochs.partition_point(each => each.first_version <= version) - 1]
+  copy sha256.hmac_bytes(epoch.secret, concat([payload, filter]))[..signature_size]
 }
