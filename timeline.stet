@@ -10,10 +10,11 @@ pub data State<Labels: Owned, V: Owned> { since: Version, item: Item<Labels, V>?
 
 pub type Timeline<Labels: Owned + Copy + Equal, V: Owned + Copy> {
   pub readonly states: Deque<State<Labels, V>>,  // The oldest is first.
-  pub readonly written: Version,                 // The version of the latest write.
+  pub readonly written: Version,  // The version of the latest write.
+  peak: Size = 0,  // The most states that it has had since it last gave back memory.
 }
 
-pub Timeline<Labels: Bytes<Anywhere>, V: Bytes<Anywhere>> is Bytes<Anywhere>
+pub Timeline<Labels: Bytes<Anywhere>, V: Bytes<Anywhere>> is Bytes<Anywhere> { skip peak }
 
 pub fn Timeline.new() -> Timeline<Labels, V> { Timeline { states: Deque(), written: 0 } }
 
@@ -45,7 +46,16 @@ pub fn Timeline.overwrite(edit self, version: Version, take value: V) {
 pub fn Timeline.forget_oldest(edit self) -> Version {
   require @states.size > 0
 
-  (@states.pop_front() else panic("the timeline has a state")).since
+  @peak = max(@peak, @states.size)
+  oldest = @states.pop_front() else panic("the timeline has a state")
+
+  // Otherwise every key that once filled the history would keep room for all of it.
+  if @states.size < @peak / 4 {
+    @states.shrink_to_fit()
+    @peak = @states.size
+  }
+
+  oldest.since
 }
 
 // The number of states that began at or before a version.

@@ -39,3 +39,14 @@ test "a key is due when its last state in the round began, or else at its latest
   expect eventful().due(round(8, 9)) == 9
   expect eventful().due(round(1, 3)) == 9
 }
+
+test "a timeline gives back memory as it's forgotten, and keeps its newer states" {
+  var timeline = Timeline<Color, Text>.new()
+  for version in 1..=100 { timeline.begin_state(version, none) }
+  for version in 1..=98 {
+    expect timeline.forget_oldest() == version
+    expect timeline.peak / 4 <= timeline.states.size
+  }
+
+  expect timeline.states.map(state => state.since) == [99, 100]
+}
