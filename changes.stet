@@ -74,7 +74,7 @@ pub fn Collection.changes_since(self, token: Str?, filter: F, page_size: PageSiz
   :page(Page {
     changes: batch.changes,
     token: @signer.issue(@journal.version, batch.cursor, encoded_filter),
-    has_more: batch.cursor.at < @journal.version,
+    has_more: batch.has_more,
   })
 }
 

@@ -8,7 +8,7 @@ import ./view { Change, Cursor, Filter, Version }
 pub type PageSize = Int where it >= 1
 
 // One page of changes, and where the client stands once it has applied them.
-pub data Batch<K, V> { changes: List<Change<K, V>>, cursor: Cursor }
+pub data Batch<K, V> { changes: List<Change<K, V>>, cursor: Cursor, has_more: Bool }
 
 pub type Journal<K: Key + Owned + Copy, Labels: Owned + Copy + Equal, V: Owned + Copy + Equal> {
   timelines: Map<K, Timeline<Labels, V>>,
@@ -16,8 +16,8 @@ pub type Journal<K: Key + Owned + Copy, Labels: Owned + Copy + Equal, V: Owned +
   // Has each version at which a key can be due: the start of each state, and its latest write.
   log: SortedMap<Version, K>,
 
-  // The key of each state that's kept though its item was deleted or relabeled, oldest first.
-  history: Deque<K>,
+  // The versions of the deletions and changes of labels that are remembered, oldest first.
+  history: Deque<Version>,
   pub readonly history_limit: Size,
 
   // Views at this version and later can still be worked out.
@@ -56,7 +56,7 @@ pub fn Journal.put(edit self, key: K, take labels: Labels, take value: V) {
     timeline.begin_state(@version, Item { labels, value })
   }
 
-  if is_new { @size += 1 } else if not keeps_labels { @add_to_history(key) }
+  if is_new { @size += 1 } else if not keeps_labels { @add_to_history() }
 }
 
 // Returns false if there was no such item.
@@ -68,12 +68,12 @@ pub fn Journal.remove(edit self, key: K) -> Bool {
   log_write(edit @log, key, @version, replaces: timeline.last_edit())
   timeline.begin_state(@version, none)
   @size -= 1
-  @add_to_history(key)
+  @add_to_history()
   true
 }
 
-fn Journal.add_to_history(edit self, key: K) {
-  @history.push_back(key)
+fn Journal.add_to_history(edit self) {
+  @history.push_back(@version)
   if @history.size > @history_limit { @forget_oldest() }
 }
 
@@ -87,14 +87,11 @@ pub fn Journal.set_history_limit(edit self, history_limit: Size) {
 }
 
 fn Journal.forget_oldest(edit self) {
-  oldest = @history.pop_front() else panic("the history is over its limit")
-  edit timeline = @timelines[oldest]
-  @horizon = timeline.states[1].since
-  _ = @log.remove(timeline.forget_oldest())
-
-  // A deletion says nothing once the state before it is gone.
-  if timeline.states[0].item is none { _ = @log.remove(timeline.forget_oldest()) }
-  if timeline.states.is_empty() { _ = @timelines.swap_remove(oldest) }
+  @horizon = @history.pop_front() else panic("the history is over its limit")
+  key = copy (@log.get(@horizon) else panic("the write that ended a state began another"))
+  edit timeline = @timelines[key]
+  while timeline.forget_oldest(@horizon) is some(since) { _ = @log.remove(since) }
+  if timeline.states.is_empty() { @timelines.swap_remove(key) }
 }
 
 fn log_write<K: Owned + Copy>(
@@ -113,8 +110,7 @@ pub fn Journal.can_answer(self, cursor: Cursor) -> Bool {
   [cursor.from, cursor.to].all(version => version == 0 or version >= @horizon)
 }
 
-// The next page for a client, or none if its cursor is too old. It has read to the end if the new
-// cursor is at the current version.
+// The next page for a client, or none if its cursor is too old.
 pub fn Journal.read_page<K, Labels, V, F: Filter of Labels>(
   self,
   cursor: Cursor,
@@ -134,13 +130,14 @@ pub fn Journal.read_page<K, Labels, V, F: Filter of Labels>(
 
     // Stopping only at a change that doesn't fit saves the client from asking for an empty page.
     if changes.size == page_size {
-      return Batch { changes, cursor: Cursor { ..round, at: entry.key - 1 } }
+      return Batch { changes, cursor: Cursor { ..round, at: entry.key - 1 }, has_more: true }
     }
 
     changes.push(change)
   }
 
-  Batch { changes, cursor: Cursor { from: round.to, at: round.to, to: round.to } }
+  finished = Cursor { from: round.to, at: round.to, to: round.to }
+  Batch { changes, cursor: finished, has_more: round.to < @version }
 }
 
 // Resumes the client's round, or begins a new one if that's finished.

@@ -17,9 +17,9 @@ fn three_red(history_limit: Size = 2) -> Numbers {
 test "a page resumes where the last one stopped, and a full last page is known to be last" {
   journal = three_red()
   first = red_page(journal, start, 2)
-  expect first.changes == [:added(1, 10), :added(2, 20)] and first.cursor.at < journal.version
+  expect first.changes == [:added(1, 10), :added(2, 20)] and first.has_more
   second = red_page(journal, first.cursor, 1)
-  expect second.changes == [:added(3, 30)] and second.cursor.at == journal.version
+  expect second.changes == [:added(3, 30)] and not second.has_more
 }
 
 test "an unsent item that's edited between pages still arrives as an addition" {
@@ -166,7 +166,8 @@ fn Client.read(
   expect batch.changes.size <= page_size
   apply_strictly(edit @held, batch.changes)
   @cursor = batch.cursor
-  if @cursor.at == journal.version {
+  expect batch.has_more == (@cursor.at < model.version())
+  if not batch.has_more {
     current = model.view(model.version(), @filter).map((key, row) => (key, row.value))
     expect @held == Map.of_pairs(current)
   }

@@ -42,12 +42,16 @@ pub fn Timeline.overwrite(edit self, version: Version, take value: V) {
   @written = version
 }
 
-// Drops the oldest state, and returns the version at which it began.
-pub fn Timeline.forget_oldest(edit self) -> Version {
-  require @states.size > 0
+// Drops the oldest state if no view from `horizon` on needs it, and returns when it began. A
+// deletion isn't needed once there's no state before it.
+pub fn Timeline.forget_oldest(edit self, horizon: Version) -> Version? {
+  oldest = try @states.first()
+  since = oldest.since
+  needed_until = if oldest.item is none { since } else { (try @states.get(1)).since }
+  if needed_until > horizon { return none }
 
   @peak = max(@peak, @states.size)
-  oldest = @states.pop_front() else panic("the timeline has a state")
+  @states.pop_front()
 
   // Otherwise every key that once filled the history would keep room for all of it.
   if @states.size < @peak / 4 {
@@ -55,7 +59,7 @@ pub fn Timeline.forget_oldest(edit self) -> Version {
     @peak = @states.size
   }
 
-  oldest.since
+  since
 }
 
 // The number of states that began at or before a version.

@@ -40,11 +40,19 @@ test "a key is due when its last state in the round began, or else at its latest
   expect eventful().due(round(1, 3)) == 9
 }
 
+test "a state is forgotten once it has ended by the horizon, and the deletion after it too" {
+  var timeline = eventful()
+  expect timeline.forget_oldest(3) is none
+  expect timeline.forget_oldest(4) == 1 and timeline.forget_oldest(5) is none
+  expect timeline.forget_oldest(6) == 4 and timeline.forget_oldest(6) == 6
+  expect timeline.forget_oldest(99) is none
+}
+
 test "a timeline gives back memory as it's forgotten, and keeps its newer states" {
   var timeline = Timeline<Color, Text>.new()
   for version in 1..=100 { timeline.begin_state(version, none) }
   for version in 1..=98 {
-    expect timeline.forget_oldest() == version
+    expect timeline.forget_oldest(98) == version
     expect timeline.peak / 4 <= timeline.states.size
   }
 
