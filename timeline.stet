@@ -29,6 +29,11 @@ pub fn Timeline.last_edit(self) -> Version? {
 pub fn Timeline.begin_state(edit self, version: Version, take item: Item<Labels, V>?) {
   require version > @written
 
+  claim if (old self).is_valid() { @is_valid() }
+  claim @written == version and identical(@current(), old item)
+  claim identical(@states.items(), old @states.items() + [State { since: version, item: old item }])
+  claim @keeps_past_of(old self, version)
+
   @states.push_back(State { since: version, item })
   @written = version
 }
@@ -36,6 +41,13 @@ pub fn Timeline.begin_state(edit self, version: Version, take item: Item<Labels,
 // Records a new value for an item that keeps its labels.
 pub fn Timeline.overwrite(edit self, version: Version, take value: V) {
   require version > @written and @current() is not none
+
+  claim if (old self).is_valid() { @is_valid() }
+  claim @written == version and @states.size == old @states.size
+  claim identical(@current()?.value, some(old value))
+  claim identical(@current()?.labels, (old self).current()?.labels)
+  claim every i in 0..@states.size { @states[i].since == old @states[i].since }
+  claim @keeps_past_of(old self, version)
 
   edit item = @states[@states.size - 1].item else panic("the key has a current item")
   item.value = value
@@ -45,6 +57,16 @@ pub fn Timeline.overwrite(edit self, version: Version, take value: V) {
 // Drops the oldest state if no view from `horizon` on needs it, and returns when it began. A
 // deletion isn't needed once there's no state before it.
 pub fn Timeline.forget_oldest(edit self, horizon: Version) -> Version? {
+  claim if (old self).is_valid() { @is_valid() and @keeps_views_of(old self, horizon) }
+  claim @written == old @written and identical(@current(), (old self).current())
+  claim if result is some(since) {
+    old @states.size > 0
+      and since == old @states[0].since
+      and identical(@states.items(), old @states.items()[1..])
+  } else {
+    identical(self, old self)
+  }
+
   oldest = try @states.first()
   since = oldest.since
   needed_until = if oldest.item is none { since } else { (try @states.get(1)).since }
@@ -64,8 +86,11 @@ pub fn Timeline.forget_oldest(edit self, horizon: Version) -> Version? {
 
 // The number of states that began at or before a version.
 fn Timeline.states_until(self, version: Version) -> Size {
+  claim if @is_valid() { result == index_at(@states.items(), version) + 1 }
+
   var low = 0, high = @states.size
   while low < high {
+    invariant if @is_valid() { low <= index_at(@states.items(), version) + 1 <= high }
     decreases high - low
 
     middle = low + (high - low) / 2
@@ -95,6 +120,8 @@ fn Timeline.visible_at<Labels, V, F: Filter of Labels>(
 // can't move. So whether the client holds the key always follows from its cursor. Otherwise it's
 // the latest write, which can move past the round's end, but that only puts off an update.
 pub fn Timeline.due(self, round: Cursor) -> Version {
+  claim if @is_valid() { result == @due_in(round) }
+
   if @state_at(round.to) is some(state) and state.since > round.from {
     state.since
   } else {
@@ -109,10 +136,92 @@ pub fn Timeline.net_change<Labels, V, K: Owned + Copy, F: Filter of Labels>(
   round: Cursor,
   filter: F,
 ) -> Change<K, V>? {
+  claim if @is_valid() { identical(result, @change_in(key, round, filter)) }
+
   was_visible = @visible_at(round.from, filter) is not none
   if @visible_at(round.to, filter) is some(item) {
     if was_visible { :updated(key, item.value) } else { :added(key, item.value) }
   } else {
     if was_visible { :removed(key) } else { none }
+  }
+}
+
+// The claims are written in terms of these definitions, which are never compiled.
+
+pub spec fn Timeline.is_valid(self) -> Bool {
+  every i, state in @states.items() {
+    0 < state.since <= @written and every j in 0..i { @states.items()[j].since < state.since }
+  }
+}
+
+// The position of the last state that began at or before a version, or -1.
+spec fn index_at<Labels: Owned, V: Owned>(states: [State<Labels, V>], version: Int) -> Int {
+  claim -1 <= result < states.size and (result == -1 or states[result].since <= version)
+  claim every i in 0..states.size { i <= result or states[i].since > version }
+
+  last = states.size - 1
+  if last < 0 or states[last].since <= version { last } else { index_at(states[..last], version) }
+}
+
+// When the state at a version began, or 0 if there's none.
+pub spec fn Timeline.began_at(self, version: Int) -> Int {
+  i = index_at(@states.items(), version)
+  if i < 0 { 0 } else { @states.items()[i].since }
+}
+
+pub spec fn Timeline.item_at(self, version: Int) -> Item<Labels, V>? {
+  i = index_at(@states.items(), version)
+  if i < 0 { none } else { @states.items()[i].item }
+}
+
+pub spec fn Timeline.labels_at(self, version: Int) -> Labels? { @item_at(version)?.labels }
+
+pub spec fn Timeline.is_in_view<Labels, V, F: Filter of Labels>(
+  self,
+  version: Int,
+  filter: F,
+) -> Bool {
+  @labels_at(version) is some(labels) and filter.matches(labels)
+}
+
+pub spec fn Timeline.due_in(self, round: Cursor) -> Int {
+  if @began_at(round.to) > round.from { @began_at(round.to) } else { @written }
+}
+
+pub spec fn Timeline.change_in<Labels, V, K: Owned + Copy, F: Filter of Labels>(
+  self,
+  key: K,
+  round: Cursor,
+  filter: F,
+) -> Change<K, V>? {
+  match (@is_in_view(round.from, filter), @is_in_view(round.to, filter)) {
+    (false, false) => none
+    (false, true) => :added(key, (try @item_at(round.to)).value)
+    (true, true) => :updated(key, (try @item_at(round.to)).value)
+    (true, false) => :removed(key)
+  }
+}
+
+// A write at `written` leaves every earlier view as it was.
+pub spec fn Timeline.keeps_past_of(self, before: Timeline<Labels, V>, written: Int) -> Bool {
+  every version: Int {
+    if version < written {
+      identical(@labels_at(version), before.labels_at(version))
+        and @began_at(version) == before.began_at(version)
+    }
+  }
+}
+
+// Forgetting leaves the views from the horizon on as they were, and may only lose when a deletion
+// happened.
+pub spec fn Timeline.keeps_views_of(self, before: Timeline<Labels, V>, horizon: Int) -> Bool {
+  every version: Int {
+    if version >= horizon {
+      identical(@labels_at(version), before.labels_at(version))
+        and (@began_at(version) == before.began_at(version)
+          or (@labels_at(version) is none
+            and @began_at(version) <= horizon
+            and before.began_at(version) <= horizon))
+    }
   }
 }
