@@ -29,6 +29,10 @@ pub type Journal<K: Key + Owned + Copy, Labels: Owned + Copy + Equal, V: Owned +
 pub Journal<K: Bytes<Anywhere>, Labels: Bytes<Anywhere>, V: Bytes<Anywhere>> is Bytes<Anywhere>
 
 pub fn Journal.new(history_limit: Size) -> Journal<K, Labels, V> {
+  claim result.is_valid() and result.history_size() == 0 and result.history_limit == history_limit
+  claim result.version == 0 and result.horizon == 0
+  claim every key: K { result.get(key) is none }
+
   Journal {
     timelines: Map(),
     log: SortedMap.new(),
@@ -43,71 +47,211 @@ pub fn Journal.new(history_limit: Size) -> Journal<K, Labels, V> {
 pub fn Journal.get(self, key: K) -> read Item<Labels, V>? { (try @timelines.get(key)).current() }
 
 pub fn Journal.put(edit self, key: K, take labels: Labels, take value: V) {
-  edit timeline = @timelines.get_or_insert(key, Timeline.new())
-  is_new = timeline.current() is none
-  keeps_labels = timeline.current() is some(item) and item.labels == labels
-  if keeps_labels and timeline.current() is some(item) and item.value == value { return }
+  claim if (old self).is_valid() { @is_valid() and @continues(old self) }
+  claim if (old self).is_valid() { @get(key) == Item { labels: old labels, value: old value } }
+  claim if (old self).is_valid() { @has_same_items(old self, except: key) }
+  claim @history_limit == old @history_limit
+    and (identical(self, old self) or @history_size() <= @history_limit)
 
-  @version += 1
-  log_write(edit @log, key, @version, replaces: timeline.last_edit())
-  if keeps_labels {
-    timeline.overwrite(@version, value)
-  } else {
-    timeline.begin_state(@version, Item { labels, value })
+  // An addition or an edit expires no cursor.
+  spec is_relabeled = (old self).get(key) is some(was) and was.labels != old labels
+  claim if not is_relabeled and (old self).history_size() <= @history_limit {
+    @horizon == old @horizon
   }
 
-  if is_new { @size += 1 } else if not keeps_labels { @add_to_history() }
+  item = Item { labels, value }
+  if @get(key) == item { return }
+
+  @write(key, item)
+  spec written = self
+  @trim_history()
+  prove if (old self).is_valid() { @continues(old self) } by {
+    continues_twice(self, written, old self)
+  }
 }
 
 // Returns false if there was no such item.
 pub fn Journal.remove(edit self, key: K) -> Bool {
-  edit timeline = @timelines.get(key) else return false
-  if timeline.current() is none { return false }
+  claim result == ((old self).get(key) is not none)
+  claim if (old self).is_valid() { @is_valid() and @continues(old self) }
+  claim if (old self).is_valid() { @get(key) is none and @has_same_items(old self, except: key) }
+  claim @history_limit == old @history_limit
+    and (identical(self, old self) or @history_size() <= @history_limit)
 
-  @version += 1
-  log_write(edit @log, key, @version, replaces: timeline.last_edit())
-  timeline.begin_state(@version, none)
-  @size -= 1
-  @add_to_history()
+  if @get(key) is none { return false }
+
+  @write(key, none)
+  spec written = self
+  @trim_history()
+  prove if (old self).is_valid() { @continues(old self) } by {
+    continues_twice(self, written, old self)
+  }
+
   true
 }
 
-fn Journal.add_to_history(edit self) {
-  @history.push_back(@version)
-  if @history.size > @history_limit { @forget_oldest() }
+pub fn Journal.set_history_limit(edit self, history_limit: Size) {
+  claim if (old self).is_valid() {
+    @is_valid() and @continues(old self) and @has_same_items(old self, except: none)
+  }
+
+  claim @history_limit == history_limit and @history_size() <= history_limit
+
+  @history_limit = history_limit
+  @trim_history()
 }
 
-pub fn Journal.set_history_limit(edit self, history_limit: Size) {
-  @history_limit = history_limit
-  while @history.size > history_limit {
-    decreases @history.size
+// Gives a key an item, or deletes the one that it has. The history may then be over its limit.
+fn Journal.write(edit self, key: K, take item: Item<Labels, V>?) {
+  claim if (old self).is_valid() { @is_valid() and @continues(old self) }
+  claim if (old self).is_valid() {
+    identical(@get(key), old item) and @has_same_items(old self, except: key)
+  }
 
+  claim @history_limit == old @history_limit and @horizon == old @horizon
+  claim @history.size
+    == old @history.size
+      + Int((old self).get(key) is some(was) and (old item)?.labels != was.labels)
+
+  edit timeline = @timelines.get_or_insert(key, Timeline.new())
+  had_item = timeline.current() is not none
+  @size += Int(item is not none) - Int(had_item)
+  @version += 1
+  prove if (old self).is_valid() { @log.is_valid() and not @log.has(@version) }
+  prove if (old self).is_valid() { is_logged(timeline, @log, key) }
+  began_state = write_timeline(edit timeline, edit @log, key, @version, item)
+  prove if (old self).is_valid() { is_logged(timeline, @log, key) }
+  prove if (old self).is_valid() {
+    every other, each in old @timelines { other == key or is_logged(each, @log, other) }
+  }
+
+  prove if (old self).is_valid() {
+    every other, each in @timelines { is_logged(each, @log, other) }
+  }
+
+  if began_state and had_item { @history.push_back(@version) }
+}
+
+// Returns true if the write began a state, and false if it only changed the value.
+fn write_timeline<K: Key + Owned + Copy, Labels: Owned + Copy + Equal, V: Owned + Copy>(
+  edit timeline: Timeline<Labels, V>,
+  edit log: SortedMap<Version, K>,
+  key: K,
+  version: Version,
+  take item: Item<Labels, V>?,
+) -> Bool {
+  spec was_valid =
+    (old log).is_valid() and is_logged(old timeline, old log, key) and not (old log).has(version)
+  claim if was_valid {
+    log.is_valid() and is_logged(timeline, log, key) and keeps_others(log, old log, key)
+  }
+
+  claim if was_valid {
+    every other: Version {
+      if log.has(other) { other == version or (old log).has(other) }
+    }
+  }
+
+  claim timeline.written == version and identical(timeline.current(), old item)
+  claim timeline.keeps_past_of(old timeline, version)
+  claim result != ((old timeline).current() is some(was) and (old item)?.labels == was.labels)
+
+  if timeline.last_edit() is some(earlier) { _ = log.remove(earlier) }
+  _ = log.put(version, key)
+
+  keeps_labels =
+    item is some(new) and timeline.current() is some(current) and new.labels == current.labels
+  match take item {
+    some(edited) if keeps_labels => timeline.overwrite(version, edited.value)
+    other => timeline.begin_state(version, other)
+  }
+
+  not keeps_labels
+}
+
+fn Journal.trim_history(edit self) {
+  claim if (old self).is_valid() {
+    @is_valid() and @continues(old self) and @has_same_items(old self, except: none)
+  }
+
+  claim @history_limit == old @history_limit and @history_size() <= @history_limit
+  claim if old @history.size <= @history_limit { @horizon == old @horizon }
+
+  while @history.size > @history_limit {
+    decreases @history.size
+    invariant if (old self).is_valid() {
+      @is_valid() and @continues(old self) and @has_same_items(old self, except: none)
+    }
+
+    invariant @history_limit == old @history_limit
+    invariant if old @history.size <= @history_limit { identical(self, old self) }
+
+    spec before = self
     @forget_oldest()
+    prove if (old self).is_valid() { @continues(old self) } by {
+      continues_twice(self, before, old self)
+    }
   }
 }
 
 fn Journal.forget_oldest(edit self) {
+  claim if (old self).is_valid() { @is_valid() and @continues(old self) }
+  claim if (old self).is_valid() { @has_same_items(old self, except: none) }
+
+  claim @history.size == old @history.size - 1
+    and @history_limit == old @history_limit
+    and @version == old @version
+
   @horizon = @history.pop_front() else panic("the history is over its limit")
   key = copy (@log.get(@horizon) else panic("the write that ended a state began another"))
   edit timeline = @timelines[key]
-  while timeline.forget_oldest(@horizon) is some(since) { _ = @log.remove(since) }
+  forget_states(edit timeline, edit @log, key, @horizon)
   if timeline.states.is_empty() { @timelines.swap_remove(key) }
 }
 
-fn log_write<K: Owned + Copy>(
+fn forget_states<K: Key + Owned + Copy, Labels: Owned + Copy + Equal, V: Owned + Copy>(
+  edit timeline: Timeline<Labels, V>,
   edit log: SortedMap<Version, K>,
   key: K,
-  version: Version,
-  replaces: Version?,
+  horizon: Version,
 ) {
-  if replaces is some(earlier) { _ = log.remove(earlier) }
-  _ = log.put(version, key)
+  spec was_valid = (old log).is_valid() and is_logged(old timeline, old log, key)
+  claim if was_valid {
+    log.is_valid()
+      and is_logged(timeline, log, key)
+      and keeps_others(log, old log, key)
+      and timeline.keeps_views_of(old timeline, horizon)
+  }
+
+  claim timeline.written == old timeline.written
+    and identical(timeline.current(), (old timeline).current())
+
+  while timeline.forget_oldest(horizon) is some(since) {
+    decreases timeline.states.size
+    invariant if was_valid {
+      log.is_valid()
+        and is_logged(timeline, log, key)
+        and keeps_others(log, old log, key)
+        and timeline.keeps_views_of(old timeline, horizon)
+    }
+
+    invariant if was_valid {
+      every other: Version {
+        if log.has(other) { (old log).has(other) }
+      }
+    }
+
+    invariant timeline.written == old timeline.written
+      and identical(timeline.current(), (old timeline).current())
+
+    _ = log.remove(since)
+  }
 }
 
 // Whether the views at both ends of the client's round can still be worked out. The one at version
 // 0 always can, since it's empty.
 pub fn Journal.can_answer(self, cursor: Cursor) -> Bool {
-  [cursor.from, cursor.to].all(version => version == 0 or version >= @horizon)
+  (cursor.from == 0 or cursor.from >= @horizon) and (cursor.to == 0 or cursor.to >= @horizon)
 }
 
 // The next page for a client, or none if its cursor is too old.
@@ -119,11 +263,72 @@ pub fn Journal.read_page<K, Labels, V, F: Filter of Labels>(
 ) -> Batch<K, V>? {
   require cursor.to <= @version
 
+  claim (result is not none) == @can_answer(cursor)
+  claim if result is some(batch) { batch.changes.size <= page_size }
+  claim if result is some(batch) and @is_valid() { @is_page_of(batch, @round_for(cursor), filter) }
+
   if not @can_answer(cursor) { return none }
 
   round = @round_for(cursor)
   var changes = List<Change<K, V>>()
-  for entry in @log.iter().greater_than(round.at).at_most(round.to) {
+  unread = @log.iter().greater_than(round.at).at_most(round.to)
+  spec entries = unread.entries()
+  prove if @is_valid() { unread.is_valid() }
+  prove if @is_valid() {
+    every i in 1..entries.size { entries[i - 1].key < entries[i].key }
+  }
+
+  prove if @is_valid() {
+    every entry in entries {
+      round.at < entry.key <= round.to and @log.get(entry.key) == entry.value
+    }
+  }
+
+  prove if @is_valid() {
+    every i in 0..entries.size {
+      every j in 0..i { entries[j].key < entries[i].key }
+    }
+  }
+
+  prove if @is_valid() {
+    every version: Version {
+      if round.at < version <= round.to and @log.has(version) {
+        any entry in entries { entry.key == version }
+      }
+    }
+  }
+
+  spec var visited = 0
+  for entry in unread {
+    invariant changes.size <= page_size
+    invariant if @is_valid() {
+      0 <= visited <= entries.size
+        and changes.size <= visited
+        and identical(_rest.entries(), entries[visited..])
+    }
+
+    invariant if @is_valid() {
+      @has_changes_until(
+        changes,
+        if visited == 0 { round.at } else { entries[visited - 1].key },
+        round,
+        filter,
+      )
+    }
+
+    prove if @is_valid() { identical(entry, entries[visited]) }
+    prove if @is_valid() { @has_changes_until(changes, entry.key - 1, round, filter) } by {
+      skips_unlogged(
+        self,
+        changes,
+        if visited == 0 { round.at } else { entries[visited - 1].key },
+        entry.key - 1,
+        round,
+        filter,
+      )
+    }
+
+    spec visited += 1
     timeline = @timelines[entry.value]
     if timeline.due(round) != entry.key { continue }
     change = timeline.net_change(entry.value, round, filter) else continue
@@ -136,12 +341,23 @@ pub fn Journal.read_page<K, Labels, V, F: Filter of Labels>(
     changes.push(change)
   }
 
+  prove if @is_valid() { @has_changes_until(changes, round.to, round, filter) } by {
+    skips_unlogged(
+      self,
+      changes,
+      if visited == 0 { round.at } else { entries[visited - 1].key },
+      round.to,
+      round,
+      filter,
+    )
+  }
+
   finished = Cursor { from: round.to, at: round.to, to: round.to }
   Batch { changes, cursor: finished, has_more: round.to < @version }
 }
 
 // Resumes the client's round, or begins a new one if that's finished.
-fn Journal.round_for(self, cursor: Cursor) -> Cursor {
+pub fn Journal.round_for(self, cursor: Cursor) -> Cursor {
   require cursor.to <= @version
 
   if cursor.at < cursor.to {
@@ -149,4 +365,118 @@ fn Journal.round_for(self, cursor: Cursor) -> Cursor {
   } else {
     Cursor { from: cursor.to, at: cursor.to, to: @version }
   }
+}
+
+// The claims are written in terms of these definitions, which are never compiled.
+
+pub spec fn Journal.history_size(self) -> Int { @history.size }
+
+pub spec fn Journal.timeline(self, key: K) -> Timeline<Labels, V> {
+  @timelines.get(key) else Timeline.new()
+}
+
+pub spec fn Journal.is_valid(self) -> Bool {
+  @log.is_valid()
+    and @horizon <= @version
+    and (every version: Version {
+      if @log.has(version) { version <= @version }
+    })
+    and (every key, timeline in @timelines {
+      is_logged(timeline, @log, key) and timeline.written <= @version
+    })
+    and every i, version in @history.items() {
+      @horizon < version <= @version and every j in 0..i { @history.items()[j] < version }
+    }
+}
+
+// The log has this key at every version where it can be due.
+spec fn is_logged<K: Key + Owned + Copy, Labels: Owned + Copy + Equal, V: Owned + Copy>(
+  timeline: Timeline<Labels, V>,
+  log: SortedMap<Version, K>,
+  key: K,
+) -> Bool {
+  timeline.is_valid()
+    and (timeline.states.size == 0 or log.get(timeline.written) == key)
+    and every state in timeline.states.items() { log.get(state.since) == key }
+}
+
+spec fn keeps_others<K: Key + Owned + Copy>(
+  log: SortedMap<Version, K>,
+  before: SortedMap<Version, K>,
+  key: K,
+) -> Bool {
+  every version: Version {
+    if before.get(version) is some(other) and other != key { log.get(version) == other }
+  }
+}
+
+// This journal is a later form of `before`, and has the same past as far back as its horizon.
+pub spec fn Journal.continues(self, before: Journal<K, Labels, V>) -> Bool {
+  @version >= before.version and @horizon >= before.horizon and every key: K {
+    @timeline(key).continues(before.timeline(key), @horizon, before.version)
+  }
+}
+
+// A batch has the net change of each key that's due in its part of the round, once, and no others.
+pub spec fn Journal.is_page_of<K, Labels, V, F: Filter of Labels>(
+  self,
+  batch: Batch<K, V>,
+  round: Cursor,
+  filter: F,
+) -> Bool {
+  @has_changes_until(batch.changes, batch.cursor.at, round, filter)
+    and batch.cursor.to == round.to
+    and batch.cursor.from == (if batch.cursor.at == round.to { round.to } else { round.from })
+    and (batch.cursor.at > round.at or batch.cursor.at == round.to)
+    and batch.has_more == (batch.cursor.at < @version)
+}
+
+pub spec fn Journal.has_changes_until<K, Labels, V, F: Filter of Labels>(
+  self,
+  changes: [Change<K, V>],
+  until: Int,
+  round: Cursor,
+  filter: F,
+) -> Bool {
+  (every i, change in changes {
+    round.at < @timeline(change.key()).due_in(round) <= until
+      and identical(@timeline(change.key()).change_in(change.key(), round, filter), some(change))
+      and every j in 0..i { changes[j].key() != change.key() }
+  })
+    and every key: K {
+      if round.at < @timeline(key).due_in(round) <= until
+          and @timeline(key).change_in(key, round, filter) is not none {
+        any change in changes { change.key() == key }
+      }
+    }
+}
+
+pub spec fn Journal.has_same_items(self, before: Journal<K, Labels, V>, except: K?) -> Bool {
+  every key: K { except == key or identical(@get(key), before.get(key)) }
+}
+
+proof fn continues_twice<K: Key + Owned + Copy, Labels: Owned + Copy + Equal, V: Owned + Copy + Equal>(
+  last: Journal<K, Labels, V>,
+  middle: Journal<K, Labels, V>,
+  first: Journal<K, Labels, V>,
+) {
+  require last.continues(middle) and middle.continues(first)
+
+  claim last.continues(first)
+}
+
+proof fn skips_unlogged<K: Key + Owned + Copy, Labels: Owned + Copy + Equal, V: Owned + Copy + Equal, F: Filter of Labels>(
+  journal: Journal<K, Labels, V>,
+  changes: [Change<K, V>],
+  done: Int,
+  until: Int,
+  round: Cursor,
+  filter: F,
+) {
+  require journal.is_valid() and journal.has_changes_until(changes, done, round, filter)
+  require done <= until and every version: Version {
+    if done < version <= until { not journal.log.has(version) }
+  }
+
+  claim journal.has_changes_until(changes, until, round, filter)
 }

@@ -216,12 +216,34 @@ pub spec fn Timeline.keeps_past_of(self, before: Timeline<Labels, V>, written: I
 // happened.
 pub spec fn Timeline.keeps_views_of(self, before: Timeline<Labels, V>, horizon: Int) -> Bool {
   every version: Int {
-    if version >= horizon {
-      identical(@labels_at(version), before.labels_at(version))
-        and (@began_at(version) == before.began_at(version)
-          or (@labels_at(version) is none
-            and @began_at(version) <= horizon
-            and before.began_at(version) <= horizon))
-    }
+    if version >= horizon { @has_same_view(before, version, horizon) }
   }
+}
+
+// This timeline has the same views as `before` from `horizon` to `latest`, and any write since
+// came after those.
+pub spec fn Timeline.continues(
+  self,
+  before: Timeline<Labels, V>,
+  horizon: Int,
+  latest: Int,
+) -> Bool {
+  (every version: Int {
+    if horizon <= version <= latest { @has_same_view(before, version, horizon) }
+  })
+    and (@current() is none
+      or @written > latest
+      or (@written == before.written and identical(@current(), before.current())))
+}
+
+spec fn Timeline.has_same_view(
+  self,
+  before: Timeline<Labels, V>,
+  version: Int,
+  horizon: Int,
+) -> Bool {
+  identical(@labels_at(version), before.labels_at(version))
+    and (@began_at(version) == before.began_at(version)
+      or (@labels_at(version) is none
+        and max(@began_at(version), before.began_at(version)) <= horizon))
 }

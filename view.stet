@@ -13,6 +13,12 @@ pub trait Filter {
 // What a client has to do to its copy of one item.
 pub type Change<K, V> = added(K, V) | updated(K, V) | removed(K)
 
+pub fn Change.key(self) -> read K {
+  match self {
+    :added(key, _) | :updated(key, _) | :removed(key) => key
+  }
+}
+
 // How far a client has read. It catches up in rounds, each of which takes it from its view at
 // version `from` to its view at version `to`. Both stay fixed however many pages the round takes,
 // and later writes wait for the next round.

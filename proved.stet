@@ -1,0 +1,205 @@
+// Proves the package's promise, for any run of writes and page reads. This file isn't a public
+// module, so users can't import it.
+import ./journal { Batch, Journal, PageSize }
+import ./timeline { Item, Timeline }
+import ./view { Change, Cursor, Filter, start }
+
+type Numbers = Journal<Int, Int, Int>
+
+// Any set of labels, and so in effect any filter.
+pub data AnyOf { wanted: Set<Int> }
+
+pub AnyOf is Filter {
+  fn matches(self, labels: Int) -> Bool { @wanted.has(labels) }
+}
+
+pub type Step = put(Int, Item<Int, Int>) | remove(Int) | set_history_limit(Size) | read(PageSize)
+
+// Takes the steps with a journal, a plain map and a client, and watches one key. Returns false if
+// the client is told something untrue about it, or after a last page holds anything but what the
+// plain map and the filter say.
+pub fn client_is_always_right(history_limit: Size, filter: AnyOf, steps: [Step], key: Int) -> Bool {
+  claim result
+
+  var journal = Numbers.new(history_limit), plain = Map<Int, Item<Int, Int>>()
+  var cursor = start, held: Int? = none
+  for step in steps {
+    invariant journal.is_valid() and journal.get(key) == plain.get(key)
+    invariant is_in_step(journal, key, cursor, filter, held)
+
+    spec before = journal
+    match step {
+      :put(written, item) => {
+        journal.put(written, item.labels, item.value)
+        plain[written] = item
+        proof writes_keep_it_in_step(journal, before, key, cursor, filter, held)
+      }
+      :remove(written) => {
+        _ = journal.remove(written)
+        plain.swap_remove(written)
+        proof writes_keep_it_in_step(journal, before, key, cursor, filter, held)
+      }
+      :set_history_limit(limit) => {
+        journal.set_history_limit(limit)
+        proof writes_keep_it_in_step(journal, before, key, cursor, filter, held)
+      }
+      :read(page_size) => if journal.read_page(cursor, filter, page_size) is some(batch) {
+        change = batch.changes.first_where(each => each.key() == key)
+        proof pages_keep_it_in_step(journal, key, cursor, filter, held, batch, change)
+        if batch.changes.count(each => each.key() == key) > 1 or not is_truthful(change, held) {
+          return false
+        }
+
+        held = applied(change, held)
+        cursor = batch.cursor
+        if not batch.has_more and held != visible_value(plain.get(key), filter) { return false }
+      } else {
+        cursor = start
+        held = none
+      }
+    }
+  }
+
+  true
+}
+
+fn is_truthful(change: Change<Int, Int>?, held: Int?) -> Bool {
+  match change {
+    none => true
+    some(:added(_, _)) => held is none
+    some(:updated(_, _)) | some(:removed(_)) => held is not none
+  }
+}
+
+fn applied(change: Change<Int, Int>?, held: Int?) -> Int? {
+  match change {
+    none => held
+    some(:added(_, value)) | some(:updated(_, value)) => value
+    some(:removed(_)) => none
+  }
+}
+
+fn visible_value(item: Item<Int, Int>?, filter: AnyOf) -> Int? {
+  if item is some(found) and filter.wanted.has(found.labels) { found.value } else { none }
+}
+
+// What the client holds for a key follows from its cursor, for as long as that can be answered.
+spec fn is_in_step(journal: Numbers, key: Int, cursor: Cursor, filter: AnyOf, held: Int?) -> Bool {
+  cursor.to <= journal.version
+    and (cursor.at < cursor.to or cursor.from == cursor.to)
+    and if journal.can_answer(cursor) { holds(journal.timeline(key), cursor, filter, held) }
+}
+
+// The client has the key if it's in the view at the round's end, once the key's last state in the
+// round has been read, and at the round's start until then. Once the latest write has been read,
+// the client has its value.
+spec fn holds(timeline: Timeline<Int, Int>, cursor: Cursor, filter: AnyOf, held: Int?) -> Bool {
+  seen = if timeline.began_at(cursor.to) <= cursor.at { cursor.to } else { cursor.from }
+  has_read_latest = timeline.written <= cursor.to and timeline.due_in(cursor) <= cursor.at
+  (held is not none) == timeline.is_in_view(seen, filter)
+    and if has_read_latest and timeline.current() is some(item) and held is some(value) {
+      value == item.value
+    }
+}
+
+proof fn writes_keep_it_in_step(
+  journal: Numbers,
+  before: Numbers,
+  key: Int,
+  cursor: Cursor,
+  filter: AnyOf,
+  held: Int?,
+) {
+  require journal.is_valid() and before.is_valid() and journal.continues(before)
+  require is_in_step(before, key, cursor, filter, held)
+
+  claim is_in_step(journal, key, cursor, filter, held)
+
+  prove journal.timeline(key).is_valid() and before.timeline(key).is_valid()
+  prove journal.timeline(key).continues(before.timeline(key), journal.horizon, before.version)
+
+  if journal.can_answer(cursor) {
+    timeline_keeps_it(
+      journal.timeline(key),
+      before.timeline(key),
+      journal.horizon,
+      before.version,
+      cursor,
+      filter,
+      held,
+    )
+  }
+}
+
+proof fn timeline_keeps_it(
+  timeline: Timeline<Int, Int>,
+  before: Timeline<Int, Int>,
+  horizon: Int,
+  latest: Int,
+  cursor: Cursor,
+  filter: AnyOf,
+  held: Int?,
+) {
+  require timeline.is_valid() and before.is_valid() and timeline.continues(before, horizon, latest)
+  require (cursor.from == 0 or cursor.from >= horizon) and (cursor.to == 0 or cursor.to >= horizon)
+  require cursor.to <= latest and holds(before, cursor, filter, held)
+
+  claim holds(timeline, cursor, filter, held)
+}
+
+proof fn pages_keep_it_in_step(
+  journal: Numbers,
+  key: Int,
+  cursor: Cursor,
+  filter: AnyOf,
+  held: Int?,
+  batch: Batch<Int, Int>,
+  change: Change<Int, Int>?,
+) {
+  require journal.is_valid() and journal.can_answer(cursor)
+  require is_in_step(journal, key, cursor, filter, held)
+  require journal.is_page_of(batch, journal.round_for(cursor), filter)
+  require change == batch.changes.first_where(each => each.key() == key)
+
+  claim is_truthful(change, held) and batch.changes.count(each => each.key() == key) <= 1
+  claim is_in_step(journal, key, batch.cursor, filter, applied(change, held))
+  claim batch.has_more or applied(change, held) == visible_value(journal.get(key), filter)
+
+  round = journal.round_for(cursor)
+  timeline = journal.timeline(key)
+  prove timeline.is_valid() and timeline.written <= journal.version
+  prove change
+    == if round.at < timeline.due_in(round) <= batch.cursor.at {
+      timeline.change_in(key, round, filter)
+    } else {
+      none
+    }
+
+  prove holds(timeline, round, filter, held)
+  reading_keeps_it(timeline, key, round, batch.cursor, filter, held, change)
+}
+
+proof fn reading_keeps_it(
+  timeline: Timeline<Int, Int>,
+  key: Int,
+  round: Cursor,
+  next: Cursor,
+  filter: AnyOf,
+  held: Int?,
+  change: Change<Int, Int>?,
+) {
+  require timeline.is_valid() and holds(timeline, round, filter, held)
+  require next.to == round.to and next.at >= round.at
+  require next.from == if next.at == round.to { round.to } else { round.from }
+  require change
+    == if round.at < timeline.due_in(round) <= next.at {
+      timeline.change_in(key, round, filter)
+    } else {
+      none
+    }
+
+  claim is_truthful(change, held) and holds(timeline, next, filter, applied(change, held))
+  claim if timeline.written <= next.at and next.at == next.to {
+    applied(change, held) == visible_value(timeline.current(), filter)
+  }
+}
