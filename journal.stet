@@ -63,11 +63,7 @@ pub fn Journal.put(edit self, key: K, take labels: Labels, take value: V) {
   if @get(key) == item { return }
 
   @write(key, item)
-  spec written = self
   @trim_history()
-  prove if (old self).is_valid() { @continues(old self) } by {
-    continues_twice(self, written, old self)
-  }
 }
 
 // Returns false if there was no such item.
@@ -81,11 +77,7 @@ pub fn Journal.remove(edit self, key: K) -> Bool {
   if @get(key) is none { return false }
 
   @write(key, none)
-  spec written = self
   @trim_history()
-  prove if (old self).is_valid() { @continues(old self) } by {
-    continues_twice(self, written, old self)
-  }
 
   true
 }
@@ -120,10 +112,6 @@ fn Journal.write(edit self, key: K, take item: Item<Labels, V>?) {
   prove if (old self).is_valid() { @log.is_valid() and not @log.has(@version) }
   prove if (old self).is_valid() { is_logged(timeline, @log, key) }
   began_state = write_timeline(edit timeline, edit @log, key, @version, item)
-  prove if (old self).is_valid() { is_logged(timeline, @log, key) }
-  prove if (old self).is_valid() {
-    every other, each in old @timelines { other == key or is_logged(each, @log, other) }
-  }
 
   prove if (old self).is_valid() {
     every other, each in @timelines { is_logged(each, @log, other) }
@@ -183,14 +171,10 @@ fn Journal.trim_history(edit self) {
       @is_valid() and @continues(old self) and @has_same_items(old self, except: none)
     }
 
-    invariant @history_limit == old @history_limit
     invariant if old @history.size <= @history_limit { identical(self, old self) }
 
-    spec before = self
     @forget_oldest()
-    prove if (old self).is_valid() { @continues(old self) } by {
-      continues_twice(self, before, old self)
-    }
+    prove if (old self).is_valid() { @continues(old self) }
   }
 }
 
@@ -453,16 +437,6 @@ pub spec fn Journal.has_changes_until<K, Labels, V, F: Filter of Labels>(
 
 pub spec fn Journal.has_same_items(self, before: Journal<K, Labels, V>, except: K?) -> Bool {
   every key: K { except == key or identical(@get(key), before.get(key)) }
-}
-
-proof fn continues_twice<K: Key + Owned + Copy, Labels: Owned + Copy + Equal, V: Owned + Copy + Equal>(
-  last: Journal<K, Labels, V>,
-  middle: Journal<K, Labels, V>,
-  first: Journal<K, Labels, V>,
-) {
-  require last.continues(middle) and middle.continues(first)
-
-  claim last.continues(first)
 }
 
 proof fn skips_unlogged<K: Key + Owned + Copy, Labels: Owned + Copy + Equal, V: Owned + Copy + Equal, F: Filter of Labels>(

@@ -114,37 +114,6 @@ proof fn writes_keep_it_in_step(
   require is_in_step(before, key, cursor, filter, held)
 
   claim is_in_step(journal, key, cursor, filter, held)
-
-  prove journal.timeline(key).is_valid() and before.timeline(key).is_valid()
-  prove journal.timeline(key).continues(before.timeline(key), journal.horizon, before.version)
-
-  if journal.can_answer(cursor) {
-    timeline_keeps_it(
-      journal.timeline(key),
-      before.timeline(key),
-      journal.horizon,
-      before.version,
-      cursor,
-      filter,
-      held,
-    )
-  }
-}
-
-proof fn timeline_keeps_it(
-  timeline: Timeline<Int, Int>,
-  before: Timeline<Int, Int>,
-  horizon: Int,
-  latest: Int,
-  cursor: Cursor,
-  filter: AnyOf,
-  held: Int?,
-) {
-  require timeline.is_valid() and before.is_valid() and timeline.continues(before, horizon, latest)
-  require (cursor.from == 0 or cursor.from >= horizon) and (cursor.to == 0 or cursor.to >= horizon)
-  require cursor.to <= latest and holds(before, cursor, filter, held)
-
-  claim holds(timeline, cursor, filter, held)
 }
 
 proof fn pages_keep_it_in_step(
@@ -167,15 +136,7 @@ proof fn pages_keep_it_in_step(
 
   round = journal.round_for(cursor)
   timeline = journal.timeline(key)
-  prove timeline.is_valid() and timeline.written <= journal.version
-  prove change
-    == if round.at < timeline.due_in(round) <= batch.cursor.at {
-      timeline.change_in(key, round, filter)
-    } else {
-      none
-    }
 
-  prove holds(timeline, round, filter, held)
   reading_keeps_it(timeline, key, round, batch.cursor, filter, held, change)
 }
 
