@@ -1,7 +1,9 @@
 // The collection itself: every key's timeline, and a log that finds the keys written in a round.
 // It uses no ports, and deals in cursors and not tokens.
+part journal_spec
+
 import bytes { Anywhere, Bytes }
-import sorted { SortedMap }
+import sorted { Entry, SortedMap }
 import ./timeline { Item, Timeline }
 import ./view { Change, Cursor, Filter, Version }
 
@@ -78,7 +80,6 @@ pub fn Journal.remove(edit self, key: K) -> Bool {
 
   @write(key, none)
   @trim_history()
-
   true
 }
 
@@ -251,65 +252,33 @@ pub fn Journal.read_page<K, Labels, V, F: Filter of Labels>(
   claim if result is some(batch) { batch.changes.size <= page_size }
   claim if result is some(batch) and @is_valid() { @is_page_of(batch, @round_for(cursor), filter) }
 
+  // Each page moves the client on, so paging ends once the writes stop.
+  claim if result is some(batch) and @is_valid() and batch.has_more {
+    cursor.at < batch.cursor.at < @version
+  }
+
   if not @can_answer(cursor) { return none }
 
   round = @round_for(cursor)
   var changes = List<Change<K, V>>()
   unread = @log.iter().greater_than(round.at).at_most(round.to)
   spec entries = unread.entries()
-  prove if @is_valid() { unread.is_valid() }
-  prove if @is_valid() {
-    every i in 1..entries.size { entries[i - 1].key < entries[i].key }
-  }
-
-  prove if @is_valid() {
-    every entry in entries {
-      round.at < entry.key <= round.to and @log.get(entry.key) == entry.value
-    }
-  }
-
-  prove if @is_valid() {
-    every i in 0..entries.size {
-      every j in 0..i { entries[j].key < entries[i].key }
-    }
-  }
-
-  prove if @is_valid() {
-    every version: Version {
-      if round.at < version <= round.to and @log.has(version) {
-        any entry in entries { entry.key == version }
-      }
-    }
-  }
+  prove if @is_valid() { @is_unread_log(entries, round) } by { finds_unread_log(self, round) }
 
   spec var visited = 0
   for entry in unread {
     invariant changes.size <= page_size
     invariant if @is_valid() {
-      0 <= visited <= entries.size
-        and changes.size <= visited
-        and identical(_rest.entries(), entries[visited..])
+      changes.size <= visited <= entries.size and identical(_rest.entries(), entries[visited..])
     }
 
     invariant if @is_valid() {
-      @has_changes_until(
-        changes,
-        if visited == 0 { round.at } else { entries[visited - 1].key },
-        round,
-        filter,
-      )
+      @has_changes_until(changes, reached(entries, visited, round), round, filter)
     }
 
     prove if @is_valid() { identical(entry, entries[visited]) }
     prove if @is_valid() { @has_changes_until(changes, entry.key - 1, round, filter) } by {
-      skips_unlogged(
-        self,
-        changes,
-        if visited == 0 { round.at } else { entries[visited - 1].key },
-        entry.key - 1,
-        round,
-        filter,
-      )
+      skips_unlogged(self, changes, reached(entries, visited, round), entry.key - 1, round, filter)
     }
 
     spec visited += 1
@@ -326,14 +295,7 @@ pub fn Journal.read_page<K, Labels, V, F: Filter of Labels>(
   }
 
   prove if @is_valid() { @has_changes_until(changes, round.to, round, filter) } by {
-    skips_unlogged(
-      self,
-      changes,
-      if visited == 0 { round.at } else { entries[visited - 1].key },
-      round.to,
-      round,
-      filter,
-    )
+    skips_unlogged(self, changes, reached(entries, visited, round), round.to, round, filter)
   }
 
   finished = Cursor { from: round.to, at: round.to, to: round.to }
@@ -349,108 +311,4 @@ pub fn Journal.round_for(self, cursor: Cursor) -> Cursor {
   } else {
     Cursor { from: cursor.to, at: cursor.to, to: @version }
   }
-}
-
-// The claims are written in terms of these definitions, which are never compiled.
-
-pub spec fn Journal.history_size(self) -> Int { @history.size }
-
-pub spec fn Journal.timeline(self, key: K) -> Timeline<Labels, V> {
-  @timelines.get(key) else Timeline.new()
-}
-
-pub spec fn Journal.is_valid(self) -> Bool {
-  @log.is_valid()
-    and @horizon <= @version
-    and (every version: Version {
-      if @log.has(version) { version <= @version }
-    })
-    and (every key, timeline in @timelines {
-      is_logged(timeline, @log, key) and timeline.written <= @version
-    })
-    and every i, version in @history.items() {
-      @horizon < version <= @version and every j in 0..i { @history.items()[j] < version }
-    }
-}
-
-// The log has this key at every version where it can be due.
-spec fn is_logged<K: Key + Owned + Copy, Labels: Owned + Copy + Equal, V: Owned + Copy>(
-  timeline: Timeline<Labels, V>,
-  log: SortedMap<Version, K>,
-  key: K,
-) -> Bool {
-  timeline.is_valid()
-    and (timeline.states.size == 0 or log.get(timeline.written) == key)
-    and every state in timeline.states.items() { log.get(state.since) == key }
-}
-
-spec fn keeps_others<K: Key + Owned + Copy>(
-  log: SortedMap<Version, K>,
-  before: SortedMap<Version, K>,
-  key: K,
-) -> Bool {
-  every version: Version {
-    if before.get(version) is some(other) and other != key { log.get(version) == other }
-  }
-}
-
-// This journal is a later form of `before`, and has the same past as far back as its horizon.
-pub spec fn Journal.continues(self, before: Journal<K, Labels, V>) -> Bool {
-  @version >= before.version and @horizon >= before.horizon and every key: K {
-    @timeline(key).continues(before.timeline(key), @horizon, before.version)
-  }
-}
-
-// A batch has the net change of each key that's due in its part of the round, once, and no others.
-pub spec fn Journal.is_page_of<K, Labels, V, F: Filter of Labels>(
-  self,
-  batch: Batch<K, V>,
-  round: Cursor,
-  filter: F,
-) -> Bool {
-  @has_changes_until(batch.changes, batch.cursor.at, round, filter)
-    and batch.cursor.to == round.to
-    and batch.cursor.from == (if batch.cursor.at == round.to { round.to } else { round.from })
-    and (batch.cursor.at > round.at or batch.cursor.at == round.to)
-    and batch.has_more == (batch.cursor.at < @version)
-}
-
-pub spec fn Journal.has_changes_until<K, Labels, V, F: Filter of Labels>(
-  self,
-  changes: [Change<K, V>],
-  until: Int,
-  round: Cursor,
-  filter: F,
-) -> Bool {
-  (every i, change in changes {
-    round.at < @timeline(change.key()).due_in(round) <= until
-      and identical(@timeline(change.key()).change_in(change.key(), round, filter), some(change))
-      and every j in 0..i { changes[j].key() != change.key() }
-  })
-    and every key: K {
-      if round.at < @timeline(key).due_in(round) <= until
-          and @timeline(key).change_in(key, round, filter) is not none {
-        any change in changes { change.key() == key }
-      }
-    }
-}
-
-pub spec fn Journal.has_same_items(self, before: Journal<K, Labels, V>, except: K?) -> Bool {
-  every key: K { except == key or identical(@get(key), before.get(key)) }
-}
-
-proof fn skips_unlogged<K: Key + Owned + Copy, Labels: Owned + Copy + Equal, V: Owned + Copy + Equal, F: Filter of Labels>(
-  journal: Journal<K, Labels, V>,
-  changes: [Change<K, V>],
-  done: Int,
-  until: Int,
-  round: Cursor,
-  filter: F,
-) {
-  require journal.is_valid() and journal.has_changes_until(changes, done, round, filter)
-  require done <= until and every version: Version {
-    if done < version <= until { not journal.log.has(version) }
-  }
-
-  claim journal.has_changes_until(changes, until, round, filter)
 }

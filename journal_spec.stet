@@ -1,0 +1,137 @@
+// The definitions that the journal's claims are written in, and its lemmas. None are compiled.
+part of journal
+
+pub spec fn Journal.history_size(self) -> Int { @history.size }
+
+pub spec fn Journal.timeline(self, key: K) -> Timeline<Labels, V> {
+  @timelines.get(key) else Timeline.new()
+}
+
+pub spec fn Journal.is_valid(self) -> Bool {
+  @log.is_valid()
+    and @horizon <= @version
+    and (every version: Version {
+      if @log.has(version) { version <= @version }
+    })
+    and (every key, timeline in @timelines {
+      is_logged(timeline, @log, key) and timeline.written <= @version
+    })
+    and every i, version in @history.items() {
+      @horizon < version <= @version and every j in 0..i { @history.items()[j] < version }
+    }
+}
+
+// The log has this key at every version where it can be due.
+spec fn is_logged<K: Key + Owned + Copy, Labels: Owned + Copy + Equal, V: Owned + Copy>(
+  timeline: Timeline<Labels, V>,
+  log: SortedMap<Version, K>,
+  key: K,
+) -> Bool {
+  timeline.is_valid()
+    and (timeline.states.size == 0 or log.get(timeline.written) == key)
+    and every state in timeline.states.items() { log.get(state.since) == key }
+}
+
+// The log still has the entries of every other key.
+spec fn keeps_others<K: Key + Owned + Copy>(
+  log: SortedMap<Version, K>,
+  before: SortedMap<Version, K>,
+  key: K,
+) -> Bool {
+  every version: Version {
+    if before.get(version) is some(other) and other != key { log.get(version) == other }
+  }
+}
+
+// This journal is a later form of `before`, and has the same past as far back as its horizon.
+pub spec fn Journal.continues(self, before: Journal<K, Labels, V>) -> Bool {
+  @version >= before.version and @horizon >= before.horizon and every key: K {
+    @timeline(key).continues(before.timeline(key), @horizon, before.version)
+  }
+}
+
+// A batch has the net change of each key that's due in its part of the round, once, and no others.
+pub spec fn Journal.is_page_of<K, Labels, V, F: Filter of Labels>(
+  self,
+  batch: Batch<K, V>,
+  round: Cursor,
+  filter: F,
+) -> Bool {
+  @has_changes_until(batch.changes, batch.cursor.at, round, filter)
+    and batch.cursor.to == round.to
+    and batch.cursor.from == (if batch.cursor.at == round.to { round.to } else { round.from })
+    and (batch.cursor.at > round.at or batch.cursor.at == round.to)
+    and batch.has_more == (batch.cursor.at < @version)
+}
+
+pub spec fn Journal.has_changes_until<K, Labels, V, F: Filter of Labels>(
+  self,
+  changes: [Change<K, V>],
+  until: Int,
+  round: Cursor,
+  filter: F,
+) -> Bool {
+  (every i, change in changes {
+    round.at < @timeline(change.key()).due_in(round) <= until
+      and identical(@timeline(change.key()).change_in(change.key(), round, filter), some(change))
+      and every j in 0..i { changes[j].key() != change.key() }
+  })
+    and every key: K {
+      if round.at < @timeline(key).due_in(round) <= until
+          and @timeline(key).change_in(key, round, filter) is not none {
+        any change in changes { change.key() == key }
+      }
+    }
+}
+
+pub spec fn Journal.has_same_items(self, before: Journal<K, Labels, V>, except: K?) -> Bool {
+  every key: K { except == key or identical(@get(key), before.get(key)) }
+}
+
+// These are the log's entries in the rest of a round, in order.
+spec fn Journal.is_unread_log(self, entries: [Entry<Version, K>], round: Cursor) -> Bool {
+  (every i, entry in entries {
+    round.at < entry.key <= round.to
+      and @log.get(entry.key) == entry.value
+      and every j in 0..i { entries[j].key < entry.key }
+  })
+    and every version: Version {
+      if round.at < version <= round.to and @log.has(version) {
+        any entry in entries { entry.key == version }
+      }
+    }
+}
+
+// The version that a reader has reached after visiting some of those entries.
+spec fn reached<K: Owned>(entries: [Entry<Version, K>], visited: Int, round: Cursor) -> Int {
+  if 0 < visited <= entries.size { entries[visited - 1].key } else { round.at }
+}
+
+proof fn finds_unread_log<K: Key + Owned + Copy, Labels: Owned + Copy + Equal, V: Owned + Copy + Equal>(
+  journal: Journal<K, Labels, V>,
+  round: Cursor,
+) {
+  require journal.log.is_valid()
+
+  spec unread = journal.log.iter().greater_than(round.at).at_most(round.to)
+  claim journal.is_unread_log(unread.entries(), round)
+
+  unread.is_ascending_when_valid()
+}
+
+// No key is due at a version that isn't in the log.
+proof fn skips_unlogged<K: Key + Owned + Copy, Labels: Owned + Copy + Equal, V: Owned + Copy + Equal, F: Filter of Labels>(
+  journal: Journal<K, Labels, V>,
+  changes: [Change<K, V>],
+  done: Int,
+  until: Int,
+  round: Cursor,
+  filter: F,
+) {
+  require journal.is_valid() and journal.has_changes_until(changes, done, round, filter)
+  require done <= until and every version: Version {
+    if done < version <= until { not journal.log.has(version) }
+  }
+
+  claim journal.has_changes_until(changes, until, round, filter)
+}

@@ -1,0 +1,102 @@
+// The definitions that a timeline's claims are written in. None are compiled.
+part of timeline
+
+pub spec fn Timeline.is_valid(self) -> Bool {
+  every i, state in @states.items() {
+    0 < state.since <= @written and every j in 0..i { @states.items()[j].since < state.since }
+  }
+}
+
+// The position of the last state that began at or before a version, or -1.
+spec fn index_at<Labels: Owned, V: Owned>(states: [State<Labels, V>], version: Int) -> Int {
+  claim -1 <= result < states.size and (result == -1 or states[result].since <= version)
+  claim every i in 0..states.size { i <= result or states[i].since > version }
+
+  last = states.size - 1
+  if last < 0 or states[last].since <= version { last } else { index_at(states[..last], version) }
+}
+
+// When the state at a version began, or 0 if there's none.
+pub spec fn Timeline.began_at(self, version: Int) -> Int {
+  i = index_at(@states.items(), version)
+  if i < 0 { 0 } else { @states.items()[i].since }
+}
+
+pub spec fn Timeline.item_at(self, version: Int) -> Item<Labels, V>? {
+  i = index_at(@states.items(), version)
+  if i < 0 { none } else { @states.items()[i].item }
+}
+
+pub spec fn Timeline.labels_at(self, version: Int) -> Labels? { @item_at(version)?.labels }
+
+pub spec fn Timeline.is_in_view<Labels, V, F: Filter of Labels>(
+  self,
+  version: Int,
+  filter: F,
+) -> Bool {
+  @labels_at(version) is some(labels) and filter.matches(labels)
+}
+
+pub spec fn Timeline.due_in(self, round: Cursor) -> Int {
+  if @began_at(round.to) > round.from { @began_at(round.to) } else { @written }
+}
+
+pub spec fn Timeline.change_in<Labels, V, K: Owned + Copy, F: Filter of Labels>(
+  self,
+  key: K,
+  round: Cursor,
+  filter: F,
+) -> Change<K, V>? {
+  match (@is_in_view(round.from, filter), @is_in_view(round.to, filter)) {
+    (false, false) => none
+    (false, true) => :added(key, (try @item_at(round.to)).value)
+    (true, true) => :updated(key, (try @item_at(round.to)).value)
+    (true, false) => :removed(key)
+  }
+}
+
+// A write at `written` leaves every earlier view as it was.
+pub spec fn Timeline.keeps_past_of(self, before: Timeline<Labels, V>, written: Int) -> Bool {
+  every version: Int {
+    if version < written {
+      identical(@labels_at(version), before.labels_at(version))
+        and @began_at(version) == before.began_at(version)
+    }
+  }
+}
+
+// Forgetting leaves the views from the horizon on as they were, and may only lose when a deletion
+// happened.
+pub spec fn Timeline.keeps_views_of(self, before: Timeline<Labels, V>, horizon: Int) -> Bool {
+  every version: Int {
+    if version >= horizon { @has_same_view(before, version, horizon) }
+  }
+}
+
+// This timeline has the same views as `before` from `horizon` to `latest`, and any write since
+// came after those.
+pub spec fn Timeline.continues(
+  self,
+  before: Timeline<Labels, V>,
+  horizon: Int,
+  latest: Int,
+) -> Bool {
+  (every version: Int {
+    if horizon <= version <= latest { @has_same_view(before, version, horizon) }
+  })
+    and (@current() is none
+      or @written > latest
+      or (@written == before.written and identical(@current(), before.current())))
+}
+
+spec fn Timeline.has_same_view(
+  self,
+  before: Timeline<Labels, V>,
+  version: Int,
+  horizon: Int,
+) -> Bool {
+  identical(@labels_at(version), before.labels_at(version))
+    and (@began_at(version) == before.began_at(version)
+      or (@labels_at(version) is none
+        and max(@began_at(version), before.began_at(version)) <= horizon))
+}
