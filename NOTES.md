@@ -13,3 +13,12 @@
 4. I'm never told about an item that didn't match my filter, not even its key.
 5. The deletion history never exceeds its limit, and I don't have to start over while it still covers my token.
 6. A page never exceeds the size that I asked for, and paging ends once the writes stop.
+
+## Other rules
+- A page that isn't the last may be short or empty. Only `has_more` says that a client is done.
+- An item that's edited while a client is paging may arrive with its new value, and then again as an update.
+- An item whose labels change but still match is sent as an update, and so is one that left the view and came back between two syncs.
+- A deleted item's last value stays in memory, and in saves, until the history forgets it.
+- A token is URL-safe text. It's signed but not encrypted, so a client can tell how many writes the collection has had.
+- An empty text isn't the same as no token, and gets a demand to start over.
+- Raising the history limit at a restore doesn't revive tokens that had expired.
