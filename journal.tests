@@ -1,5 +1,6 @@
 import random
 import ./helpers { Color, Colors, apply_strictly, not_blue, only_red }
+import ./model { Model }
 import ./view { start }
 
 type Numbers = Journal<Int, Color, Int>
@@ -36,6 +37,15 @@ test "items that are deleted between pages are removed, whether or not they'd be
   second = red_page(journal, first.cursor, 9)
   expect second.changes == [:added(3, 30)]
   expect red_page(journal, second.cursor, 9).changes == [:removed(1), :removed(3)]
+}
+
+test "an unsent item that leaves the view between pages doesn't bring its new value" {
+  var journal = three_red()
+  first = red_page(journal, start, 2)
+  journal.put(3, :red, 31)
+  journal.put(3, :blue, 98)
+  journal.put(3, :blue, 99)
+  expect red_page(journal, first.cursor, 9).changes == [:added(3, 31)]
 }
 
 test "a write that changes nothing isn't recorded" {
@@ -96,56 +106,6 @@ test "forgotten keys leave nothing behind" {
   expect journal.history.size == 5 and journal.timelines.size == 3 and journal.log.size == 8
 }
 
-// The model keeps a whole copy of the collection after every write, and compares copies.
-data Row { color: Color, value: Int, written: Int }
-
-type Model { history_limit: Size, copies: List<Map<Int, Row>> = [Map()], removals: List<Int> = [] }
-
-fn Model.version(self) -> Int { @copies.size - 1 }
-
-fn Model.put(edit self, key: Int, color: Color, value: Int) {
-  var rows = copy @copies[@version()]
-  if rows.get(key) is some(row) and row.color == color and row.value == value { return }
-  if rows.get(key) is some(row) and row.color != color { @removals.push(@copies.size) }
-  rows[key] = Row { color, value, written: @copies.size }
-  @copies.push(rows)
-}
-
-fn Model.remove(edit self, key: Int) -> Bool {
-  var rows = copy @copies[@version()]
-  if rows.swap_remove(key) is none { return false }
-  @removals.push(@copies.size)
-  @copies.push(rows)
-  true
-}
-
-fn Model.remembers(self, version: Int) -> Bool {
-  @removals.count(removal => removal > version) <= @history_limit
-}
-
-fn Model.view(self, version: Int, filter: Colors) -> Map<Int, Row> {
-  @copies[version].filter((_, row) => filter.wanted.has(row.color))
-}
-
-fn Model.net_changes(self, since: Int, filter: Colors) -> Set<Change<Int, Int>> {
-  before = @view(since, filter)
-  now = @view(@version(), filter)
-  var changes = Set<Change<Int, Int>>()
-  for key, row in now {
-    if not before.has(key) {
-      changes.add(:added(key, row.value))
-    } else if row.written > since {
-      changes.add(:updated(key, row.value))
-    }
-  }
-
-  for key, _ in before {
-    if not now.has(key) { changes.add(:removed(key)) }
-  }
-
-  changes
-}
-
 type Client { filter: Colors, cursor: Cursor = start, held: Map<Int, Int> = Map() }
 
 // Reads and applies one page, and returns its changes. If it has to start over, it returns none.
@@ -155,22 +115,19 @@ fn Client.read(
   model: Model,
   page_size: PageSize,
 ) -> List<Change<Int, Int>>? {
-  oldest_needed = if @cursor.from > 0 { @cursor.from } else { @cursor.to }
   answer = journal.read_page(@cursor, @filter, page_size)
-  expect (answer is not none) == (@cursor == start or model.remembers(oldest_needed))
+  expect (answer is not none) == model.covers(@cursor)
   batch = answer else {
     self = Client { filter: @filter }
     return none
   }
 
   expect batch.changes.size <= page_size
+  model.check_page(batch.changes, @cursor, @filter)
   apply_strictly(edit @held, batch.changes)
   @cursor = batch.cursor
   expect batch.has_more == (@cursor.at < model.version())
-  if not batch.has_more {
-    current = model.view(model.version(), @filter).map((key, row) => (key, row.value))
-    expect @held == Map.of_pairs(current)
-  }
+  if not batch.has_more { expect @held == model.current_values(@filter) }
 
   batch.changes
 }
@@ -187,7 +144,7 @@ fn Client.catch_up(edit self, journal: Numbers, model: Model, page_size: PageSiz
   }
 
   if before.at == before.to {
-    expected = model.net_changes(before.to, @filter)
+    expected = model.net_changes(before.to, model.version(), @filter)
     expect Set.of(changes) == expected and changes.size == expected.size
     expect pages == max(1, expected.size.ceil_div(page_size))
   }
@@ -205,9 +162,7 @@ test "clients that page while others write agree with the model" (seed: u64) {
     edit client = clients[rng.below(2)]
     match rng.below(12) {
       0..=5 => {
-        // Mostly a key keeps its color, so that edits are as common as moves.
-        kept = if rng.below(2) == 0 { model.copies[model.version()].get(key)?.color } else { none }
-        color = kept else Color.all[rng.below(3)]
+        color = model.draw_color(key, edit rng)
         value = rng.below(4)
         journal.put(key, color, value)
         model.put(key, color, value)
@@ -217,7 +172,7 @@ test "clients that page while others write agree with the model" (seed: u64) {
       else => _ = client.read(journal, model, 1 + rng.below(2))
     }
 
-    rows = model.copies[model.version()]
+    rows = model.rows()
     expect journal.size == rows.size and journal.get(key)?.value == rows.get(key)?.value
 
     // What's kept beyond the items is at most two entries for each removal in the history.

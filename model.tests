@@ -1,0 +1,94 @@
+// A slow, plain collection for tests to compare with. It keeps a whole copy of the items after
+// every write, and compares copies.
+import random
+import ./helpers { Color, Colors }
+import ./view { Change, Cursor, start }
+
+pub data Row { color: Color, value: Int, written: Int }
+
+pub data Model {
+  history_limit: Size,
+  copies: List<Map<Int, Row>> = [Map()],
+  removals: List<Int> = [],  // The version of each deletion and change of color.
+}
+
+pub fn Model.version(self) -> Int { @copies.size - 1 }
+
+pub fn Model.rows(self) -> read Map<Int, Row> { @copies[@version()] }
+
+pub fn Model.put(edit self, key: Int, color: Color, value: Int) {
+  var rows = copy @rows()
+  if rows.get(key) is some(row) and row.color == color and row.value == value { return }
+  if rows.get(key) is some(row) and row.color != color { @removals.push(@copies.size) }
+  rows[key] = Row { color, value, written: @copies.size }
+  @copies.push(rows)
+}
+
+pub fn Model.remove(edit self, key: Int) -> Bool {
+  var rows = copy @rows()
+  if rows.swap_remove(key) is none { return false }
+  @removals.push(@copies.size)
+  @copies.push(rows)
+  true
+}
+
+// Mostly a key keeps its color, so that edits are as common as moves.
+pub fn Model.draw_color(self, key: Int, edit rng: random.Rng) -> Color {
+  kept = if rng.below(2) == 0 { @rows().get(key)?.color } else { none }
+  kept else Color.all[rng.below(3)]
+}
+
+pub fn Model.covers(self, cursor: Cursor) -> Bool {
+  oldest_needed = if cursor.from > 0 { cursor.from } else { cursor.to }
+  cursor == start or @removals.count(removal => removal > oldest_needed) <= @history_limit
+}
+
+fn Model.view(self, version: Int, filter: Colors) -> Map<Int, Row> {
+  @copies[version].filter((_, row) => filter.wanted.has(row.color))
+}
+
+pub fn Model.current_values(self, filter: Colors) -> Map<Int, Int> {
+  Map.of_pairs(@view(@version(), filter).map((key, row) => (key, row.value)))
+}
+
+// The last value that an item had before it lost the color that it had at a version.
+fn Model.last_value(self, key: Int, version: Int) -> Int {
+  var row = @copies[version][key]
+  for rows in @copies[version..] {
+    if rows.get(key)?.color != row.color { break }
+    row = rows[key]
+  }
+
+  row.value
+}
+
+pub fn Model.net_changes(self, from: Int, to: Int, filter: Colors) -> Set<Change<Int, Int>> {
+  before = @view(from, filter)
+  after = @view(to, filter)
+  var changes = Set<Change<Int, Int>>()
+  for key, row in after {
+    if not before.has(key) {
+      changes.add(:added(key, @last_value(key, to)))
+    } else if row.written > from {
+      changes.add(:updated(key, @last_value(key, to)))
+    }
+  }
+
+  for key, _ in before {
+    if not after.has(key) { changes.add(:removed(key)) }
+  }
+
+  changes
+}
+
+// Expects each change, with its value, to be a net change of the round that a cursor resumes or
+// begins.
+pub fn Model.check_page(self, changes: [Change<Int, Int>], cursor: Cursor, filter: Colors) {
+  expected = if cursor.at < cursor.to {
+    @net_changes(cursor.from, cursor.to, filter)
+  } else {
+    @net_changes(cursor.to, @version(), filter)
+  }
+
+  for change in changes { expect expected.has(change) }
+}
