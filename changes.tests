@@ -100,6 +100,19 @@ test "a token outlives restarts, even in the middle of a sync" {
   expect red_page(fruit, second.token).changes == [:removed("apple"), :added("plum", 6)]
 }
 
+test "a token from each run of the server outlives any number of later runs" {
+  var fruit = stocked(), tokens = List<Text>()
+  for run in 0..100 {
+    tokens.push(red_page(fruit, none).token)
+    fruit = Fruit.restore(fruit.save(), 10)
+    fruit.put("apple", :red, 100 + run)
+  }
+
+  for token in tokens {
+    expect red_page(fruit, token).changes == [:updated("apple", 199)]
+  }
+}
+
 test "a token that saw a write which a restart lost is refused, however many writes follow" {
   var fruit = stocked()
   saved = fruit.save()
@@ -138,6 +151,21 @@ test "a restore can lower the history limit" {
   expect red_page(Fruit.restore(fruit.save(), 3), token).changes.size == 2
   expect Fruit.restore(fruit.save(), 2).changes_since(token, only_red, 10) == :start_over(:too_old)
   expect Fruit.restore(fruit.save(), 0).journal.horizon == fruit.journal.version
+}
+
+test "a restore can raise the history limit, which doesn't revive a token that had expired" {
+  var fruit = stocked(history_limit: 0)
+  expired = red_page(fruit, none).token
+  fruit.remove("lime")
+  live = red_page(fruit, none).token
+
+  fruit = Fruit.restore(fruit.save(), 2)
+  expect fruit.changes_since(expired, only_red, 10) == :start_over(:too_old)
+  fruit.remove("apple")
+  fruit.put("cherry", :blue, 2)
+  expect red_page(fruit, live).changes == [:removed("apple"), :removed("cherry")]
+  fruit.remove("cherry")
+  expect fruit.changes_since(live, only_red, 10) == :start_over(:too_old)
 }
 
 test "a save that's damaged, cut short or of other types is refused" {

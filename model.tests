@@ -10,6 +10,7 @@ pub data Model {
   history_limit: Size,
   copies: List<Map<Int, Row>> = [Map()],
   removals: List<Int> = [],  // The version of each deletion and change of color.
+  forgotten: Int = 0,        // How many of those have ever been over the limit.
 }
 
 pub fn Model.version(self) -> Int { @copies.size - 1 }
@@ -22,6 +23,7 @@ pub fn Model.put(edit self, key: Int, color: Color, value: Int) {
   if rows.get(key) is some(row) and row.color != color { @removals.push(@copies.size) }
   rows[key] = Row { color, value, written: @copies.size }
   @copies.push(rows)
+  @set_history_limit(@history_limit)
 }
 
 pub fn Model.remove(edit self, key: Int) -> Bool {
@@ -29,7 +31,13 @@ pub fn Model.remove(edit self, key: Int) -> Bool {
   if rows.swap_remove(key) is none { return false }
   @removals.push(@copies.size)
   @copies.push(rows)
+  @set_history_limit(@history_limit)
   true
+}
+
+pub fn Model.set_history_limit(edit self, limit: Size) {
+  @history_limit = limit
+  @forgotten = max(@forgotten, @removals.size - limit)
 }
 
 // Mostly a key keeps its color, so that edits are as common as moves.
@@ -40,7 +48,7 @@ pub fn Model.draw_color(self, key: Int, edit rng: random.Rng) -> Color {
 
 pub fn Model.covers(self, cursor: Cursor) -> Bool {
   oldest_needed = if cursor.from > 0 { cursor.from } else { cursor.to }
-  cursor == start or @removals.count(removal => removal > oldest_needed) <= @history_limit
+  cursor == start or @removals[..@forgotten].all(removal => removal <= oldest_needed)
 }
 
 fn Model.view(self, version: Int, filter: Colors) -> Map<Int, Row> {

@@ -1,0 +1,131 @@
+// Compares the public Collection with the model, on drawn runs that mix writes, paging and restores
+// of new and old saves.
+import bytes
+import codec
+import random
+import ./changes { Collection, PageSize }
+import ./helpers { Colors, apply_strictly, not_blue, only_red }
+import ./model { Model }
+import ./view { Cursor, Version, start }
+
+type Numbers = Collection<Int, Int, Colors>
+
+const key_count = 6
+const history_limits: [Size; 5] = [0, 1, 3, 8, 1000]
+
+// `authors` has the run of the server that wrote each version. It tells a write that was lost from
+// the one that later took its number.
+type Server { numbers: Numbers, model: Model, authors: List<Int> = [0], run: Int = 0 }
+
+data Save { bytes: List<u8>, model: Model, authors: List<Int> }
+
+fn Server.write(edit self, edit rng: random.Rng) {
+  key = rng.below(key_count)
+  if rng.below(6) == 0 {
+    expect @numbers.remove(key) == @model.remove(key)
+  } else {
+    // A value's tens are its color, so a client can tell if it's from outside its filter.
+    color = @model.draw_color(key, edit rng)
+    value = 10 * Int(color) + rng.below(3)
+    @numbers.put(key, color, value)
+    @model.put(key, color, value)
+  }
+
+  @authors.grow_to(@model.copies.size, @run)
+}
+
+fn Server.save(self) -> Save {
+  Save { bytes: @numbers.save(), model: @model, authors: @authors }
+}
+
+fn Server.restart(edit self, save: Save, history_limit: Size) {
+  numbers = Numbers.restore(save.bytes, history_limit)
+  self = Server { numbers, model: save.model, authors: save.authors, run: @run + 1 }
+  @model.set_history_limit(history_limit)
+}
+
+data Client {
+  filter: Colors,
+  held: Map<Int, Int> = Map(),
+  token: Text? = none,
+  authors: List<Int> = [],  // The server's, when it issued the token.
+}
+
+// A token isn't encrypted, so its cursor can be read from behind its signature.
+fn Client.cursor(self) -> Cursor {
+  decoded = codec.from_base64(@token else return start) else panic("a token is base64")
+  (_, from, at, to) = bytes.try_decode<(Version, Version, Version, Version)>(decoded[16..])
+    else panic("a token holds four versions")
+  Cursor { from, at, to }
+}
+
+// Reads and applies one page, or starts over. Returns true if there's more to read.
+fn Client.read(edit self, server: Server, page_size: PageSize) -> Bool {
+  saw_lost_write = server.authors.first_items(@authors.size) != @authors
+  match server.numbers.changes_since(@token, @filter, page_size) {
+    :page(page) => {
+      expect not saw_lost_write and server.model.covers(@cursor())
+      expect page.changes.size <= page_size
+      server.model.check_page(page.changes, @cursor(), @filter)
+      apply_strictly(edit @held, page.changes)
+      expect @held.all((_, value) => @filter.wanted.any(color => Int(color) == value / 10))
+      if not page.has_more { expect @held == server.model.current_values(@filter) }
+
+      @token = page.token
+      @authors = server.authors
+      page.has_more
+    }
+    :start_over(reason) => {
+      expect saw_lost_write or not server.model.covers(@cursor())
+      expect reason == if saw_lost_write { :unrecognized } else { :too_old }
+      self = Client { filter: @filter }
+      true
+    }
+  }
+}
+
+// At worst, a client finishes one round and then reads another, a key at a time.
+fn Client.catch_up(edit self, server: Server, page_size: PageSize) {
+  var pages = 1
+  while @read(server, page_size) {
+    pages += 1
+    expect pages <= 2 * key_count
+  }
+}
+
+test "clients agree with the model across restores of new and old saves" (seed: u64) {
+  var rng = random.new(seed)
+  history_limit = history_limits[rng.below(5)]
+  var server = Server { numbers: Numbers.new(history_limit), model: Model { history_limit } }
+  var saves: List<Save> = [server.save()]
+  var clients = [Client { filter: only_red }, Client { filter: not_blue }]
+
+  // These are copies of the clients as they once were, which come back much later.
+  var absent: List<Client> = [clients[0]]
+  for _ in 0..200 {
+    edit client = clients[rng.below(2)]
+    next_limit = if rng.below(4) == 0 { history_limits[rng.below(5)] } else { history_limit }
+    match rng.below(24) {
+      0..=10 => server.write(edit rng)
+      11 => saves.push(server.save())
+      12 | 13 => server.restart(server.save(), next_limit)
+      14 => {
+        age = if rng.below(2) == 0 { 0 } else { rng.below(saves.size) }
+        server.restart(saves[saves.size - 1 - age], next_limit)
+      }
+      15 => client.catch_up(server, 1 + rng.below(3))
+      16 | 17 => {
+        var returning = copy absent[rng.below(absent.size)]
+        returning.catch_up(server, 1 + rng.below(3))
+      }
+      else => {
+        _ = client.read(server, 1 + rng.below(2))
+        absent.push(client)
+      }
+    }
+
+    rows = server.model.rows()
+    expect server.numbers.size() == rows.size
+    for key in 0..key_count { expect server.numbers.get(key) == rows.get(key)?.value }
+  }
+}
