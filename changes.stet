@@ -10,7 +10,7 @@ import json { Json }
 import sha256
 import ./journal { Journal }
 import ./tokens { Signer }
-import ./view
+import ./view { Cursor }
 
 pub trait Filter = view.Filter
 pub type Change<K, V> = view.Change<K, V>
@@ -64,18 +64,21 @@ pub fn Collection.remove(edit self, key: K) -> ignorable Bool { @journal.remove(
 // token. Asking changes nothing, so a request whose reply was lost can be repeated.
 pub fn Collection.changes_since(self, token: Str?, filter: F, page_size: PageSize) -> Answer<K, V> {
   encoded_filter = bytes.encode(filter)
-  cursor = if token is some(text) {
-    @signer.check(text, encoded_filter) else return :start_over(:unrecognized)
-  } else {
-    view.start
-  }
-
+  cursor = @cursor_of(token, encoded_filter) else return :start_over(:unrecognized)
   batch = @journal.read_page(cursor, filter, page_size) else return :start_over(:too_old)
   :page(Page {
     changes: batch.changes,
     token: @signer.issue(@journal.version, batch.cursor, encoded_filter),
     has_more: batch.has_more,
   })
+}
+
+// Where a client stands, or none if its token is unrecognized. Only a forged token can be signed
+// and yet be past the latest write.
+fn Collection.cursor_of(self, token: Str?, encoded_filter: [u8]) -> Cursor? {
+  text = token else return view.start
+  cursor = try @signer.check(text, encoded_filter)
+  if cursor.to <= @journal.version { cursor } else { none }
 }
 
 // The bytes aren't a save of a collection with these types, or have changed since.

@@ -80,6 +80,14 @@ test "a token is only good for its own filter and collection" {
   expect fruit.changes_since("", only_red, 10) == :start_over(:unrecognized)
 }
 
+// Anyone who has seen a save can sign what they like.
+test "a signed token from beyond the latest write is refused" {
+  fruit = stocked()
+  ahead = each(4, Int.max_value())
+  token = fruit.signer.issue(ahead, Cursor { from: 0, at: 0, to: ahead }, bytes.encode(only_red))
+  expect fruit.changes_since(token, only_red, 10) == :start_over(:unrecognized)
+}
+
 test "an answer can be sent as JSON" {
   changes: List<Change<Text, Int>> = [:added("a", 1), :updated("b", 2), :removed("c")]
   expect json.encode(Answer<Text, Int>.page(Page { changes, token: "t", has_more: false }))

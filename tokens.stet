@@ -45,7 +45,8 @@ pub fn Signer.check(self, token: Str, filter: [u8]) -> Cursor? {
   expected = @signature(version, payload, filter)
   if not sha256.constant_time_eq(decoded[..signature_size], expected) { return none }
 
-  Cursor { from, at, to }
+  // Anyone who has seen a save can sign a token, and that mustn't let them stop the server.
+  if from <= at <= to { Cursor { from, at, to } } else { none }
 }
 
 // A payload's encoding says where it ends, so no two pairs are joined into the same bytes.

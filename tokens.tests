@@ -26,6 +26,14 @@ test "a token is refused if any bit is flipped, or it's cut short or extended" {
   expect signer.check(codec.base64_url(concat([decoded, "r"])), "ed") is none
 }
 
+test "a signed token whose versions are out of order is refused" {
+  signer = Signer.new()
+  versions: (Version, Version, Version, Version) = each((9, 5, 4, 6), (9, 4, 6, 5))
+  payload = bytes.encode(versions)
+  token = codec.base64_url(concat([signer.signature(9, payload, "red"), payload]))
+  expect signer.check(token, "red") is none
+}
+
 test "made-up text is refused" (token: Text) { expect Signer.new().check(token, "red") is none }
 
 test "restarts with no writes between them don't add epochs" {
