@@ -84,10 +84,9 @@ pub fn Journal.remove(edit self, key: K) -> Bool {
 }
 
 pub fn Journal.set_history_limit(edit self, history_limit: Size) {
-  claim if (old self).is_valid() {
-    @is_valid() and @continues(old self) and @has_same_items(old self, except: none)
-  }
+  claim if (old self).is_valid() { @is_valid() and @keeps_views_of(old self) }
 
+  claim if (old self).is_valid() { @continues(old self) }
   claim @history_limit == history_limit and @history_size() <= history_limit
 
   @history_limit = history_limit
@@ -159,29 +158,24 @@ fn write_timeline<K: Key + Owned + Copy, Labels: Owned + Copy + Equal, V: Owned 
 }
 
 fn Journal.trim_history(edit self) {
-  claim if (old self).is_valid() {
-    @is_valid() and @continues(old self) and @has_same_items(old self, except: none)
-  }
+  claim if (old self).is_valid() { @is_valid() and @keeps_views_of(old self) }
 
   claim @history_limit == old @history_limit and @history_size() <= @history_limit
   claim if old @history.size <= @history_limit { @horizon == old @horizon }
 
   while @history.size > @history_limit {
     decreases @history.size
-    invariant if (old self).is_valid() {
-      @is_valid() and @continues(old self) and @has_same_items(old self, except: none)
-    }
+    invariant if (old self).is_valid() { @is_valid() and @keeps_views_of(old self) }
 
     invariant if old @history.size <= @history_limit { identical(self, old self) }
 
     @forget_oldest()
-    prove if (old self).is_valid() { @continues(old self) }
+    prove if (old self).is_valid() { @keeps_views_of(old self) }
   }
 }
 
 fn Journal.forget_oldest(edit self) {
-  claim if (old self).is_valid() { @is_valid() and @continues(old self) }
-  claim if (old self).is_valid() { @has_same_items(old self, except: none) }
+  claim if (old self).is_valid() { @is_valid() and @keeps_views_of(old self) }
 
   claim @history.size == old @history.size - 1
     and @history_limit == old @history_limit

@@ -43,10 +43,19 @@ spec fn keeps_others<K: Key + Owned + Copy>(
   }
 }
 
-// This journal is a later form of `before`, and has the same past as far back as its horizon.
+// This journal is `before` after at most one write, and has the same past back to its horizon.
 pub spec fn Journal.continues(self, before: Journal<K, Labels, V>) -> Bool {
-  @version >= before.version and @horizon >= before.horizon and every key: K {
+  before.version <= @version <= before.version + 1 and @horizon >= before.horizon and every key: K {
     @timeline(key).continues(before.timeline(key), @horizon, before.version)
+  }
+}
+
+// This journal is `before` with some of its history forgotten, and nothing written.
+pub spec fn Journal.keeps_views_of(self, before: Journal<K, Labels, V>) -> Bool {
+  @version == before.version and @horizon >= before.horizon and every key: K {
+    @timeline(key).keeps_views_of(before.timeline(key), @horizon)
+      and identical(@get(key), before.get(key))
+      and (@get(key) is none or @timeline(key).written == before.timeline(key).written)
   }
 }
 
@@ -84,7 +93,7 @@ pub spec fn Journal.has_changes_until<K, Labels, V, F: Filter of Labels>(
     }
 }
 
-pub spec fn Journal.has_same_items(self, before: Journal<K, Labels, V>, except: K?) -> Bool {
+pub spec fn Journal.has_same_items(self, before: Journal<K, Labels, V>, except: K) -> Bool {
   every key: K { except == key or identical(@get(key), before.get(key)) }
 }
 

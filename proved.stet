@@ -63,6 +63,100 @@ pub fn client_is_always_right(history_limit: Size, filter: AnyOf, steps: [Step],
   true
 }
 
+// Takes the same steps, and returns false if the client is told of a key that has never matched its
+// filter, or is sent a value that the key never had while it matched.
+pub fn client_only_sees_its_view(
+  history_limit: Size,
+  filter: AnyOf,
+  steps: [Step],
+  key: Int,
+) -> Bool {
+  claim result
+
+  var journal = Numbers.new(history_limit), cursor = start, allowed = Set<Int>()
+  for step in steps {
+    invariant journal.is_valid() and cursor.to <= journal.version
+    invariant only_shows(journal, key, filter, allowed)
+
+    spec before = journal
+    spec allowed_before = allowed
+    match step {
+      :put(written, item) => {
+        journal.put(written, item.labels, item.value)
+        if written == key and filter.wanted.has(item.labels) { allowed.add(item.value) }
+      }
+      :remove(written) => _ = journal.remove(written)
+      :set_history_limit(limit) => journal.set_history_limit(limit)
+      :read(page_size) => if journal.read_page(cursor, filter, page_size) is some(batch) {
+        proof pages_only_show(journal, key, cursor, filter, allowed, batch)
+        if batch.changes.any(change => change.key() == key and not is_allowed(change, allowed)) {
+          return false
+        }
+
+        cursor = batch.cursor
+      } else {
+        cursor = start
+      }
+    }
+
+    proof writes_only_show(journal, before, key, filter, allowed, allowed_before)
+  }
+
+  true
+}
+
+fn is_allowed(change: Change<Int, Int>, allowed: Set<Int>) -> Bool {
+  match change {
+    :added(_, value) | :updated(_, value) => allowed.has(value)
+    :removed(_) => not allowed.is_empty()
+  }
+}
+
+// Wherever the key is in a view that can still be worked out, it has one of the allowed values.
+spec fn only_shows(journal: Numbers, key: Int, filter: AnyOf, allowed: Set<Int>) -> Bool {
+  every version: Int {
+    if journal.horizon <= version <= journal.version
+        and visible_value(journal.timeline(key).item_at(version), filter) is some(value) {
+      allowed.has(value)
+    }
+  }
+}
+
+proof fn writes_only_show(
+  journal: Numbers,
+  before: Numbers,
+  key: Int,
+  filter: AnyOf,
+  allowed: Set<Int>,
+  allowed_before: Set<Int>,
+) {
+  require journal.is_valid() and journal.continues(before)
+  require only_shows(before, key, filter, allowed_before)
+  require every value in allowed_before { allowed.has(value) }
+  require if visible_value(journal.get(key), filter) is some(value) { allowed.has(value) }
+
+  claim only_shows(journal, key, filter, allowed)
+
+  prove identical(journal.timeline(key).item_at(journal.version), journal.get(key))
+}
+
+proof fn pages_only_show(
+  journal: Numbers,
+  key: Int,
+  cursor: Cursor,
+  filter: AnyOf,
+  allowed: Set<Int>,
+  batch: Batch<Int, Int>,
+) {
+  require journal.is_valid() and cursor.to <= journal.version and journal.can_answer(cursor)
+  require only_shows(journal, key, filter, allowed)
+  require journal.is_page_of(batch, journal.round_for(cursor), filter)
+
+  claim every change in batch.changes {
+    if change.key() == key { is_allowed(change, allowed) }
+  }
+}
+
 fn is_truthful(change: Change<Int, Int>?, held: Int?) -> Bool {
   match change {
     none => true

@@ -55,12 +55,19 @@ pub spec fn Timeline.change_in<Labels, V, K: Owned + Copy, F: Filter of Labels>(
   }
 }
 
+// The key had the same labels at this version as it did in `before`. It has the same value there
+// too, unless it's been edited since and still has those labels.
+pub spec fn Timeline.keeps_item_at(self, before: Timeline<Labels, V>, version: Int) -> Bool {
+  identical(@labels_at(version), before.labels_at(version))
+    and (identical(@item_at(version), before.item_at(version))
+      or identical(@item_at(version), @current()))
+}
+
 // A write at `written` leaves every earlier view as it was.
 pub spec fn Timeline.keeps_past_of(self, before: Timeline<Labels, V>, written: Int) -> Bool {
   every version: Int {
     if version < written {
-      identical(@labels_at(version), before.labels_at(version))
-        and @began_at(version) == before.began_at(version)
+      @keeps_item_at(before, version) and @began_at(version) == before.began_at(version)
     }
   }
 }
@@ -69,7 +76,10 @@ pub spec fn Timeline.keeps_past_of(self, before: Timeline<Labels, V>, written: I
 // happened.
 pub spec fn Timeline.keeps_views_of(self, before: Timeline<Labels, V>, horizon: Int) -> Bool {
   every version: Int {
-    if version >= horizon { @has_same_view(before, version, horizon) }
+    if version >= horizon {
+      identical(@item_at(version), before.item_at(version))
+        and @has_same_start(before, version, horizon)
+    }
   }
 }
 
@@ -82,21 +92,22 @@ pub spec fn Timeline.continues(
   latest: Int,
 ) -> Bool {
   (every version: Int {
-    if horizon <= version <= latest { @has_same_view(before, version, horizon) }
+    if horizon <= version <= latest {
+      @keeps_item_at(before, version) and @has_same_start(before, version, horizon)
+    }
   })
     and (@current() is none
       or @written > latest
       or (@written == before.written and identical(@current(), before.current())))
 }
 
-spec fn Timeline.has_same_view(
+spec fn Timeline.has_same_start(
   self,
   before: Timeline<Labels, V>,
   version: Int,
   horizon: Int,
 ) -> Bool {
-  identical(@labels_at(version), before.labels_at(version))
-    and (@began_at(version) == before.began_at(version)
-      or (@labels_at(version) is none
-        and max(@began_at(version), before.began_at(version)) <= horizon))
+  @began_at(version) == before.began_at(version)
+    or (@labels_at(version) is none
+      and max(@began_at(version), before.began_at(version)) <= horizon)
 }
