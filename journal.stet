@@ -55,10 +55,9 @@ pub fn Journal.put(edit self, key: K, take labels: Labels, take value: V) {
   claim @history_limit == old @history_limit
     and (identical(self, old self) or @history_size() <= @history_limit)
 
-  // An addition or an edit expires no cursor.
   spec is_relabeled = (old self).get(key) is some(was) and was.labels != old labels
-  claim if not is_relabeled and (old self).history_size() <= @history_limit {
-    @horizon == old @horizon
+  claim if (old self).history_size() <= @history_limit {
+    @has_history_after(old self, is_relabeled)
   }
 
   item = Item { labels, value }
@@ -75,6 +74,7 @@ pub fn Journal.remove(edit self, key: K) -> Bool {
   claim if (old self).is_valid() { @get(key) is none and @has_same_items(old self, except: key) }
   claim @history_limit == old @history_limit
     and (identical(self, old self) or @history_size() <= @history_limit)
+  claim if (old self).history_size() <= @history_limit { @has_history_after(old self, result) }
 
   if @get(key) is none { return false }
 
@@ -87,7 +87,7 @@ pub fn Journal.set_history_limit(edit self, history_limit: Size) {
   claim if (old self).is_valid() { @is_valid() and @keeps_views_of(old self) }
 
   claim if (old self).is_valid() { @continues(old self) }
-  claim @history_limit == history_limit and @history_size() <= history_limit
+  claim @history_limit == history_limit and @keeps_latest((old self).remembered(), old @horizon)
 
   @history_limit = history_limit
   @trim_history()
@@ -101,9 +101,10 @@ fn Journal.write(edit self, key: K, take item: Item<Labels, V>?) {
   }
 
   claim @history_limit == old @history_limit and @horizon == old @horizon
-  claim @history.size
-    == old @history.size
-      + Int((old self).get(key) is some(was) and (old item)?.labels != was.labels)
+  spec is_removal = (old self).get(key) is some(was) and (old item)?.labels != was.labels
+  claim @version == old @version + 1
+  claim @remembered()
+    == if is_removal { (old self).remembered() + [@version] } else { (old self).remembered() }
 
   edit timeline = @timelines.get_or_insert(key, Timeline.new())
   had_item = timeline.current() is not none
@@ -160,14 +161,19 @@ fn write_timeline<K: Key + Owned + Copy, Labels: Owned + Copy + Equal, V: Owned 
 fn Journal.trim_history(edit self) {
   claim if (old self).is_valid() { @is_valid() and @keeps_views_of(old self) }
 
-  claim @history_limit == old @history_limit and @history_size() <= @history_limit
-  claim if old @history.size <= @history_limit { @horizon == old @horizon }
+  claim @history_limit == old @history_limit and @version == old @version
+  claim @keeps_latest((old self).remembered(), old @horizon)
 
   while @history.size > @history_limit {
     decreases @history.size
     invariant if (old self).is_valid() { @is_valid() and @keeps_views_of(old self) }
 
-    invariant if old @history.size <= @history_limit { identical(self, old self) }
+    spec forgotten = old @history.size - @history.size
+
+    invariant 0 <= forgotten <= max(0, old @history.size - @history_limit)
+    invariant @remembered() == (old self).remembered()[forgotten..]
+    invariant @horizon
+      == if forgotten == 0 { old @horizon } else { (old self).remembered()[forgotten - 1] }
 
     @forget_oldest()
     prove if (old self).is_valid() { @keeps_views_of(old self) }
@@ -180,6 +186,7 @@ fn Journal.forget_oldest(edit self) {
   claim @history.size == old @history.size - 1
     and @history_limit == old @history_limit
     and @version == old @version
+  claim (old self).remembered() == [@horizon] + @remembered()
 
   @horizon = @history.pop_front() else panic("the history is over its limit")
   key = copy (@log.get(@horizon) else panic("the write that ended a state began another"))

@@ -3,6 +3,29 @@ part of journal
 
 pub spec fn Journal.history_size(self) -> Int { @history.size }
 
+// The versions of the deletions and changes of labels that are remembered, oldest first.
+pub spec fn Journal.remembered(self) -> [Int] { @history.items() }
+
+// The journal remembers as many of the latest of `removals` as its limit allows. Its horizon is at
+// the last one that it doesn't, or is still `horizon` if it remembers them all.
+pub spec fn Journal.keeps_latest(self, removals: [Int], horizon: Int) -> Bool {
+  excess = max(0, removals.size - @history_limit)
+  @remembered() == removals[excess..]
+    and @horizon == if excess == 0 { horizon } else { removals[excess - 1] }
+}
+
+// A write leaves the history alone, unless it's a deletion or a change of labels.
+pub spec fn Journal.has_history_after(
+  self,
+  before: Journal<K, Labels, V>,
+  is_removal: Bool,
+) -> Bool {
+  removals = if is_removal { before.remembered() + [@version] } else { before.remembered() }
+  @history_limit == before.history_limit
+    and @keeps_latest(removals, before.horizon)
+    and if is_removal { @version == before.version + 1 }
+}
+
 pub spec fn Journal.timeline(self, key: K) -> Timeline<Labels, V> {
   @timelines.get(key) else Timeline.new()
 }
