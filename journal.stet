@@ -193,6 +193,12 @@ fn Journal.forget_oldest(edit self) {
   edit timeline = @timelines[key]
   forget_states(edit timeline, edit @log, key, @horizon)
   if timeline.states.is_empty() { @timelines.swap_remove(key) }
+
+  prove if (old self).is_valid() {
+    every other, each in @timelines { is_logged(each, @log, other) }
+  }
+
+  prove if (old self).is_valid() { @keeps_views_of(old self) }
 }
 
 fn forget_states<K: Key + Owned + Copy, Labels: Owned + Copy + Equal, V: Owned + Copy>(
@@ -209,6 +215,7 @@ fn forget_states<K: Key + Owned + Copy, Labels: Owned + Copy + Equal, V: Owned +
       and timeline.keeps_views_of(old timeline, horizon)
   }
 
+  claim if was_valid { only_forgets(log, old log, horizon) }
   claim timeline.written == old timeline.written
     and identical(timeline.current(), (old timeline).current())
 
@@ -221,11 +228,7 @@ fn forget_states<K: Key + Owned + Copy, Labels: Owned + Copy + Equal, V: Owned +
         and timeline.keeps_views_of(old timeline, horizon)
     }
 
-    invariant if was_valid {
-      every other: Version {
-        if log.has(other) { (old log).has(other) }
-      }
-    }
+    invariant if was_valid { only_forgets(log, old log, horizon) }
 
     invariant timeline.written == old timeline.written
       and identical(timeline.current(), (old timeline).current())

@@ -34,17 +34,21 @@ pub spec fn Journal.is_valid(self) -> Bool {
   @log.is_valid()
     and @horizon <= @version
     and (every version: Version {
-      if @log.has(version) { version <= @version }
+      if @log.get(version) is some(key) { version <= @version and @timelines.has(key) }
     })
     and (every key, timeline in @timelines {
       is_logged(timeline, @log, key) and timeline.written <= @version
+    })
+    and @size == @timelines.entry_list().count(entry => entry.value.current() is not none)
+    and (every version in @history.items() {
+      @log.get(version) is some(key) and @timeline(key).began_at(version) == version
     })
     and every i, version in @history.items() {
       @horizon < version <= @version and every j in 0..i { @history.items()[j] < version }
     }
 }
 
-// The log has this key at every version where it can be due.
+// The log has this key at every version where it can be due, and at no others.
 spec fn is_logged<K: Key + Owned + Copy, Labels: Owned + Copy + Equal, V: Owned + Copy>(
   timeline: Timeline<Labels, V>,
   log: SortedMap<Version, K>,
@@ -52,6 +56,9 @@ spec fn is_logged<K: Key + Owned + Copy, Labels: Owned + Copy + Equal, V: Owned 
 ) -> Bool {
   timeline.is_valid()
     and (timeline.states.size == 0 or log.get(timeline.written) == key)
+    and (every version: Version {
+      if log.get(version) == key { timeline.can_be_due(version) }
+    })
     and every state in timeline.states.items() { log.get(state.since) == key }
 }
 
@@ -63,6 +70,18 @@ spec fn keeps_others<K: Key + Owned + Copy>(
 ) -> Bool {
   every version: Version {
     if before.get(version) is some(other) and other != key { log.get(version) == other }
+  }
+}
+
+// The log has gained no entries, and lost none after the horizon.
+spec fn only_forgets<K: Key + Owned + Copy>(
+  log: SortedMap<Version, K>,
+  before: SortedMap<Version, K>,
+  horizon: Int,
+) -> Bool {
+  every version: Version {
+    identical(log.get(version), before.get(version))
+      or (version <= horizon and not log.has(version))
   }
 }
 

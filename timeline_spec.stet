@@ -2,9 +2,15 @@
 part of timeline
 
 pub spec fn Timeline.is_valid(self) -> Bool {
-  every i, state in @states.items() {
+  (@current() is not none or @last_edit() is none) and every i, state in @states.items() {
     0 < state.since <= @written and every j in 0..i { @states.items()[j].since < state.since }
   }
+}
+
+// One of its states began at this version, or it's the latest write.
+pub spec fn Timeline.can_be_due(self, version: Int) -> Bool {
+  (@states.size > 0 and version == @written)
+    or any state in @states.items() { state.since == version }
 }
 
 // The position of the last state that began at or before a version, or -1.
