@@ -2,6 +2,8 @@
 //
 // A cursor only means something for one collection and one filter, and a forged one could read
 // deleted values out of the history. So a token is signed, together with its filter.
+part tokens_spec
+
 import bytes { Bytes }
 import codec
 import sha256
@@ -18,12 +20,21 @@ pub type Signer { epochs: List<Epoch> }  // The oldest is first, and begins at v
 pub Signer is Bytes
 
 pub fn Signer.new() -> Signer {
+  claim result.is_valid()
+
   Signer { epochs: [Epoch { first_version: 0, secret: Random.bytes(secret_size) }] }
 }
 
 // Changes the secret for the versions after a restored one. Writes that the save missed had those
 // same numbers, so tokens that saw them have to stop working.
 pub fn Signer.begin_epoch(edit self, restored: Version) {
+  claim if (old self).is_valid() { @is_valid() and @keeps_secrets_of(old self, restored) }
+  claim any Random.bytes(size) returned fresh {
+    size >= 32 and every version: Version {
+      if version > restored { @secret_at(version) == fresh }
+    }
+  }
+
   @epochs.retain(epoch => epoch.first_version <= restored)
   @epochs.push(Epoch { first_version: restored + 1, secret: Random.bytes(secret_size) })
 }
@@ -31,12 +42,24 @@ pub fn Signer.begin_epoch(edit self, restored: Version) {
 // `version` is the collection's, and may be past the cursor's end. It's what the token vouches for,
 // since a page has the latest values. `filter` is the filter's encoding, which isn't sent.
 pub fn Signer.issue(self, version: Version, cursor: Cursor, filter: [u8]) -> Text {
+  claim if @is_valid() { @is_token(result, version, cursor, filter) }
+
   payload = bytes.encode((version, cursor.from, cursor.at, cursor.to))
-  codec.base64_url(concat([@signature(version, payload, filter), payload]))
+  signed = concat([@signature(version, payload, filter), payload])
+  proof codec.base64_round_trip(signed, codec.base64_url_safe)
+  codec.base64_url(signed)
 }
 
 // Returns none unless this signer issued the token for this filter.
 pub fn Signer.check(self, token: Str, filter: [u8]) -> Cursor? {
+  claim every version: Version {
+    every cursor: Cursor {
+      if @is_valid() and @is_token(token, version, cursor, filter) { result == cursor }
+    }
+  }
+
+  claim if @is_valid() and result is some(cursor) { @is_signed(token, cursor, filter) }
+
   decoded = try codec.from_base64_exact(token, codec.base64_url_safe)
   if decoded.size < signature_size { return none }
 
@@ -51,6 +74,8 @@ pub fn Signer.check(self, token: Str, filter: [u8]) -> Cursor? {
 
 // A payload's encoding says where it ends, so no two pairs are joined into the same bytes.
 fn Signer.signature(self, version: Version, payload: [u8], filter: [u8]) -> List<u8> {
+  claim if @is_valid() { result == signature_of(@secret_at(version), payload, filter) }
+
   epoch = @epochs[@epochs.partition_point(each => each.first_version <= version) - 1]
   copy sha256.hmac_bytes(epoch.secret, concat([payload, filter]))[..signature_size]
 }

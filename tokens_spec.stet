@@ -1,0 +1,59 @@
+// The definitions that a signer's claims are written in. None are compiled.
+part of tokens
+
+pub spec fn Signer.is_valid(self) -> Bool {
+  @epochs.first()?.first_version == 0 and every i, epoch in @epochs {
+    every j in 0..i { @epochs[j].first_version < epoch.first_version }
+  }
+}
+
+// The position of the last epoch that began at or before a version, or -1.
+spec fn index_at(epochs: [Epoch], version: Int) -> Int {
+  claim -1 <= result < epochs.size and (result == -1 or epochs[result].first_version <= version)
+  claim every i in 0..epochs.size { i <= result or epochs[i].first_version > version }
+
+  last = epochs.size - 1
+  if last < 0 or epochs[last].first_version <= version {
+    last
+  } else {
+    index_at(epochs[..last], version)
+  }
+}
+
+spec fn Signer.secret_at(self, version: Int) -> [u8] {
+  i = index_at(@epochs, version)
+  if i < 0 { [] } else { @epochs[i].secret }
+}
+
+pub spec fn Signer.keeps_secrets_of(self, before: Signer, latest: Int) -> Bool {
+  every version: Version {
+    if version <= latest { @secret_at(version) == before.secret_at(version) }
+  }
+}
+
+spec fn signature_of(secret: [u8], payload: [u8], filter: [u8]) -> [u8] {
+  sha256.hmac_of(secret, payload + filter)[..16]
+}
+
+// This is the token for a cursor and a filter, when the collection is at `version`.
+pub spec fn Signer.is_token(
+  self,
+  token: [u8],
+  version: Version,
+  cursor: Cursor,
+  filter: [u8],
+) -> Bool {
+  payload = bytes.written((version, cursor.from, cursor.at, cursor.to))
+  codec.base64_decoded_strict(token, codec.base64_url_safe) is some(decoded)
+    and decoded == signature_of(@secret_at(version), payload, filter) + payload
+}
+
+// The token holds this cursor, and is signed for this filter by the secret of its version.
+spec fn Signer.is_signed(self, token: Str, cursor: Cursor, filter: [u8]) -> Bool {
+  codec.from_base64_exact(token, codec.base64_url_safe) is some(decoded)
+    and decoded.size >= 16
+    and bytes.try_decode<(Version, Version, Version, Version)>(decoded[16..])
+      is some((version, from, at, to))
+    and (from, at, to) == (cursor.from, cursor.at, cursor.to)
+    and decoded[..16] == signature_of(@secret_at(version), decoded[16..], filter)
+}
