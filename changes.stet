@@ -36,12 +36,23 @@ pub Answer<K: Json, V: Json> is Json
 //
 // It's unique because two copies would accept each other's tokens after their writes had diverged.
 pub unique type Collection<K: Key + Owned + Copy, V: Owned + Copy + Equal, F: Filter + Bytes<Anywhere>> {
-  journal: Journal<K, F.Labels, V>,
-  signer: Signer,
+  internal readonly journal: Journal<K, F.Labels, V>,
+  internal readonly signer: Signer,
+}
+  claim every pub method {
+    if (old self).is_valid() { @is_valid() }
+  }
+
+// The claims take this as a condition. If it were a claim on the type or a `proved require`, every
+// program that uses the package would have to repeat the proofs for its own types.
+pub spec fn Collection.is_valid(self) -> Bool {
+  @journal.is_valid() and @journal.history_size() <= @journal.history_limit and @signer.is_valid()
 }
 
 // An empty collection that remembers its latest `history_limit` deletions and changes of labels.
 pub fn Collection.new(history_limit: Size) -> Collection<K, V, F> uses Random {
+  claim result.is_valid() and result.journal.history_limit == history_limit
+
   Collection { journal: Journal.new(history_limit), signer: Signer.new() }
 }
 
@@ -63,6 +74,23 @@ pub fn Collection.remove(edit self, key: K) -> ignorable Bool { @journal.remove(
 // The next page for a client, with at most `page_size` changes. A client that holds nothing has no
 // token. Asking changes nothing, so a request whose reply was lost can be repeated.
 pub fn Collection.changes_since(self, token: Str?, filter: F, page_size: PageSize) -> Answer<K, V> {
+  claim if token is none { result is :page(_) }
+  claim if result is :page(page) { page.changes.size <= page_size }
+  claim if @cursor_of(token, bytes.encode(filter)) is some(position) {
+    if @journal.can_answer(position) { result is :page(_) } else { result is :start_over(:too_old) }
+  } else {
+    result is :start_over(:unrecognized)
+  }
+
+  // A page is the journal's, and its token holds the journal's next cursor.
+  claim if @is_valid() and result is :page(page) {
+    @cursor_of(token, bytes.encode(filter)) is some(position)
+      and @journal.read_page(position, filter, page_size) is some(expected)
+      and identical(page.changes, expected.changes)
+      and page.has_more == expected.has_more
+      and @signer.is_token(page.token, @journal.version, expected.cursor, bytes.encode(filter))
+  }
+
   encoded_filter = bytes.encode(filter)
   cursor = @cursor_of(token, encoded_filter) else return :start_over(:unrecognized)
   batch = @journal.read_page(cursor, filter, page_size) else return :start_over(:too_old)
@@ -107,13 +135,44 @@ pub fn Collection.restore<K: Bytes<Anywhere>, V: Bytes<Anywhere>, F: Filter of B
   saved: [u8],
   history_limit: Size,
 ) -> Collection<K, V, F> fails BadSave uses Random {
+  claim if succeeds {
+    saved.size >= 32 and saved[saved.size - 32..] == sha256.sha256_of(saved[..saved.size - 32])
+  }
+
+  claim if succeeds {
+    result.journal.history_size() <= result.journal.history_limit == history_limit
+  }
+
+  claim if succeeds { Collection.restarted.calls.size == 1 }
+
   contents = saved.slice(0, saved.size - checksum_size) else fail BadSave {}
   if sha256.sha256(contents)[..] != saved[contents.size..] { fail BadSave {} }
 
   var at = 0
-  var signer = bytes.try_decode_at<Signer>(contents, edit at) else fail BadSave {}
-  var restored = bytes.try_decode<Journal<K, F.Labels, V>>(contents[at..]) else fail BadSave {}
-  restored.set_history_limit(history_limit)
-  signer.begin_epoch(restored.version)
-  Collection { journal: restored, signer }
+  signer = bytes.try_decode_at<Signer>(contents, edit at) else fail BadSave {}
+  decoded = bytes.try_decode<Journal<K, F.Labels, V>>(contents[at..]) else fail BadSave {}
+  Collection<K, V, F> { journal: decoded, signer }.restarted(history_limit)
+}
+
+// All that a restore does once it has read the bytes.
+internal fn Collection.restarted(take self, history_limit: Size) -> Collection<K, V, F>
+    uses Random {
+  spec before = old self
+  claim result.journal.history_limit == history_limit
+  claim result.journal.keeps_latest(before.journal.remembered(), before.journal.horizon)
+  claim if before.is_valid() {
+    result.is_valid()
+      and result.journal.continues(before.journal)
+      and result.journal.keeps_views_of(before.journal)
+      and result.signer.keeps_secrets_of(before.signer, before.journal.version)
+  }
+
+  // Tokens that saw writes after the save were signed with some other secret.
+  claim any Random.bytes(size) returned fresh {
+    size >= 32 and result.signer.signs_with(fresh, after: before.journal.version)
+  }
+
+  @journal.set_history_limit(history_limit)
+  @signer.begin_epoch(@journal.version)
+  self
 }

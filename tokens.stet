@@ -29,11 +29,7 @@ pub fn Signer.new() -> Signer {
 // same numbers, so tokens that saw them have to stop working.
 pub fn Signer.begin_epoch(edit self, restored: Version) {
   claim if (old self).is_valid() { @is_valid() and @keeps_secrets_of(old self, restored) }
-  claim any Random.bytes(size) returned fresh {
-    size >= 32 and every version: Version {
-      if version > restored { @secret_at(version) == fresh }
-    }
-  }
+  claim any Random.bytes(size) returned fresh { size >= 32 and @signs_with(fresh, after: restored) }
 
   @epochs.retain(epoch => epoch.first_version <= restored)
   @epochs.push(Epoch { first_version: restored + 1, secret: Random.bytes(secret_size) })

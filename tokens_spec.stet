@@ -31,6 +31,12 @@ pub spec fn Signer.keeps_secrets_of(self, before: Signer, latest: Int) -> Bool {
   }
 }
 
+pub spec fn Signer.signs_with(self, secret: [u8], after: Int) -> Bool {
+  every version: Version {
+    if version > after { @secret_at(version) == secret }
+  }
+}
+
 spec fn signature_of(secret: [u8], payload: [u8], filter: [u8]) -> [u8] {
   sha256.hmac_of(secret, payload + filter)[..16]
 }
