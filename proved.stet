@@ -1,60 +1,105 @@
-// Proves the package's promise, for any run of writes and page reads. This file isn't a public
-// module, so users can't import it.
+// Proves the package's promise, for any run of writes, page reads and restarts. This file isn't a
+// public module, so users can't import it.
+import bytes { Bytes }
+import ./changes { Collection }
 import ./journal { Batch, Journal, PageSize }
 import ./timeline { Item, Timeline }
-import ./view { Change, Cursor, Filter, start }
+import ./view { Change, Cursor, Filter, Version, start }
 
-type Numbers = Journal<Int, Int, Int>
+type Numbers = Collection<Int, Int, AnyOf>
+type NumberJournal = Journal<Int, Int, Int>
 
 // Any set of labels, and so in effect any filter.
-pub data AnyOf { wanted: Set<Int> }
+pub data AnyOf is Bytes { wanted: Set<Int> }
 
 pub AnyOf is Filter {
   fn matches(self, labels: Int) -> Bool { @wanted.has(labels) }
 }
 
-pub type Step = put(Int, Item<Int, Int>) | remove(Int) | set_history_limit(Size) | read(PageSize)
+// A restart is a restore with a history limit, but without the trip through bytes.
+pub type Step = put(Int, Item<Int, Int>) | remove(Int) | restart(Size) | read(PageSize)
 
-// Takes the steps with a journal, a plain map and a client, and watches one key. Returns false if
-// the client is told something untrue about it, or after a last page holds anything but what the
+// A client sends only its token. The other two fields tell the proofs what that holds.
+type Client { token: Text? = none, issued: Version = 0, cursor: Cursor = start }
+
+spec fn Client.is_known_to(self, numbers: Numbers, filter: AnyOf) -> Bool {
+  @cursor.to <= @issued <= numbers.journal.version
+    and if @token is some(token) {
+      numbers.signer.is_token(token, @issued, @cursor, bytes.written(filter))
+    } else {
+      @cursor == start
+    }
+}
+
+// Asks for a page and keeps its token, or else starts over and returns none.
+fn Client.read(
+  edit self,
+  numbers: Numbers,
+  filter: AnyOf,
+  page_size: PageSize,
+) -> Batch<Int, Int>? {
+  proved require numbers.is_valid() and @is_known_to(numbers, filter)
+
+  claim @is_known_to(numbers, filter)
+  claim (result is not none) == numbers.journal.can_answer(old @cursor)
+  claim if result is some(batch) {
+    numbers.journal.is_page_of(batch, numbers.journal.round_for(old @cursor), filter)
+      and @cursor == batch.cursor
+  } else {
+    @cursor == start
+  }
+
+  :page(page) = numbers.changes_since(@token, filter, page_size) else {
+    self = Client {}
+    return none
+  }
+
+  cursor = numbers.journal.read_page(@cursor, filter, page_size)?.cursor else start
+  self = Client { token: page.token, issued: numbers.journal.version, cursor }
+  Batch { changes: page.changes, cursor, has_more: page.has_more }
+}
+
+// Takes the steps with a collection, a plain map and a client, and watches one key. Returns false
+// if the client is told something untrue about it, or after a last page holds anything but what the
 // plain map and the filter say.
 pub fn client_is_always_right(history_limit: Size, filter: AnyOf, steps: [Step], key: Int) -> Bool {
   claim result
 
-  var journal = Numbers.new(history_limit), plain = Map<Int, Item<Int, Int>>()
-  var cursor = start, held: Int? = none
+  var numbers = Numbers.new(history_limit), plain = Map<Int, Item<Int, Int>>()
+  var client = Client {}, held: Int? = none
   for step in steps {
-    invariant journal.is_valid() and journal.get(key) == plain.get(key)
-    invariant is_in_step(journal, key, cursor, filter, held)
+    invariant numbers.is_valid()
+      and client.is_known_to(numbers, filter)
+      and numbers.journal.get(key) == plain.get(key)
+    invariant is_in_step(numbers.journal, key, client.cursor, filter, held)
 
-    spec before = journal
+    spec before = numbers.journal
+    spec cursor = client.cursor
     match step {
       :put(written, item) => {
-        journal.put(written, item.labels, item.value)
+        numbers.put(written, item.labels, item.value)
         plain[written] = item
-        proof writes_keep_it_in_step(journal, before, key, cursor, filter, held)
+        proof writes_keep_it_in_step(numbers.journal, before, key, cursor, filter, held)
       }
       :remove(written) => {
-        _ = journal.remove(written)
+        numbers.remove(written)
         plain.swap_remove(written)
-        proof writes_keep_it_in_step(journal, before, key, cursor, filter, held)
+        proof writes_keep_it_in_step(numbers.journal, before, key, cursor, filter, held)
       }
-      :set_history_limit(limit) => {
-        journal.set_history_limit(limit)
-        proof writes_keep_it_in_step(journal, before, key, cursor, filter, held)
+      :restart(limit) => {
+        numbers = numbers.restarted(limit)
+        proof writes_keep_it_in_step(numbers.journal, before, key, cursor, filter, held)
       }
-      :read(page_size) => if journal.read_page(cursor, filter, page_size) is some(batch) {
+      :read(page_size) => if client.read(numbers, filter, page_size) is some(batch) {
         change = batch.changes.first_where(each => each.key() == key)
-        proof pages_keep_it_in_step(journal, key, cursor, filter, held, batch, change)
+        proof pages_keep_it_in_step(numbers.journal, key, cursor, filter, held, batch, change)
         if batch.changes.count(each => each.key() == key) > 1 or not is_truthful(change, held) {
           return false
         }
 
         held = applied(change, held)
-        cursor = batch.cursor
         if not batch.has_more and held != visible_value(plain.get(key), filter) { return false }
       } else {
-        cursor = start
         held = none
       }
     }
@@ -73,33 +118,30 @@ pub fn client_only_sees_its_view(
 ) -> Bool {
   claim result
 
-  var journal = Numbers.new(history_limit), cursor = start, allowed = Set<Int>()
+  var numbers = Numbers.new(history_limit), client = Client {}, allowed = Set<Int>()
   for step in steps {
-    invariant journal.is_valid() and cursor.to <= journal.version
-    invariant only_shows(journal, key, filter, allowed)
+    invariant numbers.is_valid() and client.is_known_to(numbers, filter)
+    invariant only_shows(numbers.journal, key, filter, allowed)
 
-    spec before = journal
+    spec before = numbers.journal
+    spec cursor = client.cursor
     spec allowed_before = allowed
     match step {
       :put(written, item) => {
-        journal.put(written, item.labels, item.value)
+        numbers.put(written, item.labels, item.value)
         if written == key and filter.wanted.has(item.labels) { allowed.add(item.value) }
       }
-      :remove(written) => _ = journal.remove(written)
-      :set_history_limit(limit) => journal.set_history_limit(limit)
-      :read(page_size) => if journal.read_page(cursor, filter, page_size) is some(batch) {
-        proof pages_only_show(journal, key, cursor, filter, allowed, batch)
+      :remove(written) => numbers.remove(written)
+      :restart(limit) => numbers = numbers.restarted(limit)
+      :read(page_size) => if client.read(numbers, filter, page_size) is some(batch) {
+        proof pages_only_show(numbers.journal, key, cursor, filter, allowed, batch)
         if batch.changes.any(change => change.key() == key and not is_allowed(change, allowed)) {
           return false
         }
-
-        cursor = batch.cursor
-      } else {
-        cursor = start
       }
     }
 
-    proof writes_only_show(journal, before, key, filter, allowed, allowed_before)
+    proof writes_only_show(numbers.journal, before, key, filter, allowed, allowed_before)
   }
 
   true
@@ -113,7 +155,7 @@ fn is_allowed(change: Change<Int, Int>, allowed: Set<Int>) -> Bool {
 }
 
 // Wherever the key is in a view that can still be worked out, it has one of the allowed values.
-spec fn only_shows(journal: Numbers, key: Int, filter: AnyOf, allowed: Set<Int>) -> Bool {
+spec fn only_shows(journal: NumberJournal, key: Int, filter: AnyOf, allowed: Set<Int>) -> Bool {
   every version: Int {
     if journal.horizon <= version <= journal.version
         and visible_value(journal.timeline(key).item_at(version), filter) is some(value) {
@@ -123,8 +165,8 @@ spec fn only_shows(journal: Numbers, key: Int, filter: AnyOf, allowed: Set<Int>)
 }
 
 proof fn writes_only_show(
-  journal: Numbers,
-  before: Numbers,
+  journal: NumberJournal,
+  before: NumberJournal,
   key: Int,
   filter: AnyOf,
   allowed: Set<Int>,
@@ -141,7 +183,7 @@ proof fn writes_only_show(
 }
 
 proof fn pages_only_show(
-  journal: Numbers,
+  journal: NumberJournal,
   key: Int,
   cursor: Cursor,
   filter: AnyOf,
@@ -178,7 +220,13 @@ fn visible_value(item: Item<Int, Int>?, filter: AnyOf) -> Int? {
 }
 
 // What the client holds for a key follows from its cursor, for as long as that can be answered.
-spec fn is_in_step(journal: Numbers, key: Int, cursor: Cursor, filter: AnyOf, held: Int?) -> Bool {
+spec fn is_in_step(
+  journal: NumberJournal,
+  key: Int,
+  cursor: Cursor,
+  filter: AnyOf,
+  held: Int?,
+) -> Bool {
   cursor.to <= journal.version
     and (cursor.at < cursor.to or cursor.from == cursor.to)
     and if journal.can_answer(cursor) { holds(journal.timeline(key), cursor, filter, held) }
@@ -197,8 +245,8 @@ spec fn holds(timeline: Timeline<Int, Int>, cursor: Cursor, filter: AnyOf, held:
 }
 
 proof fn writes_keep_it_in_step(
-  journal: Numbers,
-  before: Numbers,
+  journal: NumberJournal,
+  before: NumberJournal,
   key: Int,
   cursor: Cursor,
   filter: AnyOf,
@@ -211,7 +259,7 @@ proof fn writes_keep_it_in_step(
 }
 
 proof fn pages_keep_it_in_step(
-  journal: Numbers,
+  journal: NumberJournal,
   key: Int,
   cursor: Cursor,
   filter: AnyOf,
