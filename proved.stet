@@ -147,6 +147,59 @@ pub fn client_only_sees_its_view(
   true
 }
 
+// A client reads a last page of any collection, and is away while the steps are taken. Returns true
+// if it then has to start over only if the deletions and changes of labels that it missed ever
+// outnumbered the history limit, and always if so, unless it had left before the first write.
+pub fn token_lasts_while_covered(
+  take numbers: Numbers,
+  token: Str?,
+  filter: AnyOf,
+  page_size: PageSize,
+  steps: [Step],
+) -> Bool {
+  proved require numbers.is_valid()
+
+  claim result
+
+  :page(last) = numbers.changes_since(token, filter, page_size) else return true
+  if last.has_more { return true }
+
+  left = numbers.journal.version
+  client = Client {
+    token: last.token,
+    issued: left,
+    cursor: Cursor { from: left, at: left, to: left },
+  }
+
+  var missed = 0, is_covered = true
+  for step in steps {
+    invariant numbers.is_valid() and client.is_known_to(numbers, filter)
+    invariant is_covered == (numbers.journal.horizon <= left)
+    invariant if is_covered { has_missed(numbers.journal.remembered(), left, missed) }
+
+    match step {
+      :put(key, item) => {
+        if numbers.journal.get(key) is some(was) and was.labels != item.labels { missed += 1 }
+        numbers.put(key, item.labels, item.value)
+      }
+      :remove(key) => if numbers.remove(key) { missed += 1 }
+      :restart(limit) => numbers = numbers.restarted(limit)
+      :read(_) => {}
+    }
+
+    if missed > numbers.journal.history_limit { is_covered = false }
+  }
+
+  answer = numbers.changes_since(last.token, filter, page_size)
+  if is_covered or left == 0 { answer is :page(_) } else { answer is :start_over(:too_old) }
+}
+
+// Just the last `missed` of these removals came after the client left.
+spec fn has_missed(removals: [Int], left: Int, missed: Int) -> Bool {
+  0 <= missed <= removals.size
+    and every i, version in removals { (version > left) == (i >= removals.size - missed) }
+}
+
 fn is_allowed(change: Change<Int, Int>, allowed: Set<Int>) -> Bool {
   match change {
     :added(_, value) | :updated(_, value) => allowed.has(value)
