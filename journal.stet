@@ -7,6 +7,8 @@ import sorted { Entry, SortedMap }
 import ./timeline { Item, Timeline }
 import ./view { Change, Cursor, Filter, Version }
 
+const max_log_size = 1 << 47  // Such a log would take petabytes.
+
 pub type PageSize = Int where it >= 1
 
 // One page of changes, and where the client stands once it has applied them.
@@ -94,7 +96,7 @@ pub fn Journal.set_history_limit(edit self, history_limit: Size) {
 }
 
 // Gives a key an item, or deletes the one that it has. The history may then be over its limit.
-fn Journal.write(edit self, key: K, take item: Item<Labels, V>?) {
+internal fn Journal.write(edit self, key: K, take item: Item<Labels, V>?) {
   claim if (old self).is_valid() { @is_valid() and @continues(old self) }
   claim if (old self).is_valid() {
     identical(@get(key), old item) and @has_same_items(old self, except: key)
@@ -122,7 +124,7 @@ fn Journal.write(edit self, key: K, take item: Item<Labels, V>?) {
 }
 
 // Returns true if the write began a state, and false if it only changed the value.
-fn write_timeline<K: Key + Owned + Copy, Labels: Owned + Copy + Equal, V: Owned + Copy>(
+internal fn write_timeline<K: Key + Owned + Copy, Labels: Owned + Copy + Equal, V: Owned + Copy>(
   edit timeline: Timeline<Labels, V>,
   edit log: SortedMap<Version, K>,
   key: K,
@@ -146,7 +148,7 @@ fn write_timeline<K: Key + Owned + Copy, Labels: Owned + Copy + Equal, V: Owned 
   claim result != ((old timeline).current() is some(was) and (old item)?.labels == was.labels)
 
   if timeline.last_edit() is some(earlier) { _ = log.remove(earlier) }
-  _ = log.put(version, key)
+  add_entry(edit log, version, key)
 
   keeps_labels =
     item is some(new) and timeline.current() is some(current) and new.labels == current.labels
@@ -156,6 +158,13 @@ fn write_timeline<K: Key + Owned + Copy, Labels: Owned + Copy + Equal, V: Owned 
   }
 
   not keeps_labels
+}
+
+// A SortedMap panics when it's full. Proofs can only rule that out by way of this `require`.
+fn add_entry<K: Key + Owned + Copy>(edit log: SortedMap<Version, K>, version: Version, key: K) {
+  require log.size < max_log_size
+
+  _ = log.put(version, key)
 }
 
 fn Journal.trim_history(edit self) {
@@ -180,7 +189,7 @@ fn Journal.trim_history(edit self) {
   }
 }
 
-fn Journal.forget_oldest(edit self) {
+internal fn Journal.forget_oldest(edit self) {
   claim if (old self).is_valid() { @is_valid() and @keeps_views_of(old self) }
 
   claim @history.size == old @history.size - 1

@@ -3,6 +3,11 @@ part of journal
 
 pub spec fn Journal.history_size(self) -> Int { @history.size }
 
+// At a million writes a second, the versions last for 290,000 years.
+pub spec fn Journal.has_room(self) -> Bool {
+  @version < Int.max_value() and @log.size < max_log_size
+}
+
 // The versions of the deletions and changes of labels that are remembered, oldest first.
 pub spec fn Journal.remembered(self) -> [Int] { @history.items() }
 

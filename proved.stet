@@ -194,6 +194,62 @@ pub fn token_lasts_while_covered(
   if is_covered or left == 0 { answer is :page(_) } else { answer is :start_over(:too_old) }
 }
 
+// No text that's sent as a token can stop the server, even one that's signed with its secret.
+pub fn any_token_is_answered(numbers: Numbers, token: Str?, filter: AnyOf, page_size: PageSize) {
+  proved require numbers.is_valid()
+
+  claim never panics
+  claim terminates
+
+  _ = numbers.changes_since(token, filter, page_size)
+}
+
+// Nor can a write. That's too long for one proof, so this one leaves out its two halves, and shows
+// that each is only called as the next two proofs require.
+pub fn any_write_returns(edit numbers: Numbers, key: Int, item: Item<Int, Int>?) {
+  proved require numbers.is_valid() and numbers.journal.has_room()
+
+  claim terminates
+  claim never panics except [Journal.write, journal.write_timeline, Journal.forget_oldest]
+  claim never uses journal.write_timeline except [Journal.write]
+  claim before Journal<Int, Int, Int>.write(written, _, _) {
+    written.is_valid() and written.has_room()
+  }
+
+  claim before Journal<Int, Int, Int>.forget_oldest(trimmed) {
+    trimmed.is_valid() and trimmed.history_size() > 0
+  }
+
+  _ = numbers.get(key)
+  if item is some(new) { numbers.put(key, new.labels, new.value) } else { numbers.remove(key) }
+}
+
+pub fn writing_is_safe(edit written: NumberJournal, key: Int, item: Item<Int, Int>?) {
+  proved require written.is_valid() and written.has_room()
+
+  claim never panics
+
+  written.write(key, item)
+}
+
+pub fn forgetting_is_safe(edit trimmed: NumberJournal) {
+  proved require trimmed.is_valid() and trimmed.history_size() > 0
+
+  claim never panics
+
+  trimmed.forget_oldest()
+}
+
+// Nor can a save, or a restart with any limit.
+pub fn any_restart_is_safe(take numbers: Numbers, history_limit: Size) {
+  proved require numbers.is_valid() and numbers.journal.has_room()
+
+  claim never panics
+
+  _ = numbers.save()
+  _ = numbers.restarted(history_limit)
+}
+
 // Just the last `missed` of these removals came after the client left.
 spec fn has_missed(removals: [Int], left: Int, missed: Int) -> Bool {
   0 <= missed <= removals.size

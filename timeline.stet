@@ -61,6 +61,7 @@ pub fn Timeline.overwrite(edit self, version: Version, take value: V) {
 pub fn Timeline.forget_oldest(edit self, horizon: Version) -> Version? {
   claim if (old self).is_valid() { @is_valid() and @keeps_views_of(old self, horizon) }
   claim @written == old @written and identical(@current(), (old self).current())
+  claim result is none or @states.size < old @states.size
   claim if result is some(since) {
     old @states.size > 0
       and since == old @states[0].since
