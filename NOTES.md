@@ -10,9 +10,10 @@
 1. A client that reads to the last page holds exactly the current filtered collection, whatever was written between its pages.
 2. A token that can't be answered correctly gets a demand to start over, and never a partial answer.
 3. Changes are net and truthful: I'm only told to add what I don't hold, and to update or remove what I do.
-4. I'm never told about an item that didn't match my filter, not even its key.
-5. The deletion history never exceeds its limit, and I don't have to start over while it still covers my token.
+4. I'm never told about an item that didn't match my filter, not even its key, and I'm never sent a value that an item only had outside my filter.
+5. The deletion history never exceeds its limit, and I don't have to start over while it still covers my token, however often the server has restarted, unless a restart lost a write that my token saw.
 6. A page never exceeds the size that I asked for, and paging ends once the writes stop.
+7. No token or run of writes can stop the server.
 
 ## Other rules
 - A page that isn't the last may be short or empty. Only `has_more` says that a client is done.
@@ -21,4 +22,5 @@
 - A deleted item's last value stays in memory, and in saves, until the history forgets it.
 - A token is URL-safe text. It's signed but not encrypted, so a client can tell how many writes the collection has had.
 - An empty text isn't the same as no token, and gets a demand to start over.
+- A token whose position is impossible is unrecognized, even if its signature is right.
 - Raising the history limit at a restore doesn't revive tokens that had expired.
