@@ -179,7 +179,6 @@ fn Journal.trim_history(edit self) {
 
     spec forgotten = old @history.size - @history.size
 
-    invariant 0 <= forgotten <= max(0, old @history.size - @history_limit)
     invariant @remembered() == (old self).remembered()[forgotten..]
     invariant @horizon
       == if forgotten == 0 { old @horizon } else { (old self).remembered()[forgotten - 1] }

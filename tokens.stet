@@ -41,9 +41,7 @@ pub fn Signer.issue(self, version: Version, cursor: Cursor, filter: [u8]) -> Tex
   claim if @is_valid() { @is_token(result, version, cursor, filter) }
 
   payload = bytes.encode((version, cursor.from, cursor.at, cursor.to))
-  signed = concat([@signature(version, payload, filter), payload])
-  proof codec.base64_round_trip(signed, codec.base64_url_safe)
-  codec.base64_url(signed)
+  codec.base64_url(concat([@signature(version, payload, filter), payload]))
 }
 
 // Returns none unless this signer issued the token for this filter.
