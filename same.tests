@@ -1,5 +1,6 @@
 // Keeps labels and values for which `==` doesn't say whether a write changed anything.
 import bytes { Bytes }
+import sorted { SortedMap }
 import ./changes { Collection, Filter }
 import ./helpers { Colors, only_red }
 
@@ -42,4 +43,109 @@ test "edits of an item whose label is a NaN don't expire a token" {
   :page(first) = readings.changes_since(none, cold, 10) else panic("it has no token")
   readings.put(1, 0.0 / 0.0, 1)
   expect readings.changes_since(first.token, cold, 10) is :page(_)
+}
+
+// A float or a Set, inside each kind of type that can hold one.
+type Sample =
+  | number(F64)
+  | narrow(F32)
+  | set(Set<Int>)
+  | map(Map<Int, F64>)
+  | sorted_map(SortedMap<Int, F64>)
+  | list(List<F64>)
+  | deque(Deque<F64>)
+  | array([F64; 2])
+  | tuple((Int, F64))
+  | record(Point)
+  | optional(F64?)
+  | boxed(Box<F64>)
+  | frozen(Frozen<F64>)
+  | meters(Meters)
+
+Sample is Bytes
+
+data Point { name: Text, x: F64 }
+type Meters = distinct F64
+
+fn samples() -> List<Sample> {
+  var all: List<Sample> = [:optional(none), :record(Point { name: "other", x: 0.0 })]
+  for x in [0.0, -0.0, 0.0 / 0.0] {
+    all.append([
+      :number(x),
+      :narrow(F32(x)),
+      :array([1.0, x]),
+      :tuple((1, x)),
+      :record(Point { name: "", x }),
+      :optional(x),
+      :boxed(Box.of(x)),
+      :frozen(Frozen.of(x)),
+      :meters(Meters(x)),
+    ])
+
+    key_lists: List<List<Int>> = [[], [1], [2], [1, 2], [2, 1]]
+    for keys in key_lists {
+      var sorted_map = SortedMap<Int, F64>.new()
+      for key in keys { _ = sorted_map.put(key, x) }
+      numbers = keys.map(key => if key == 1 { x } else { 1.0 })
+      all.append([
+        :set(Set.of(keys)),
+        :map(Map.of(keys, key => (key, x))),
+        :sorted_map(sorted_map),
+        :list(numbers),
+        :deque(Deque.of(numbers)),
+      ])
+    }
+  }
+
+  all
+}
+
+// Matches the labels that are written as these bytes, so it sees every difference that there is.
+data WrittenAs is Bytes { written: List<u8> }
+
+WrittenAs is Filter {
+  fn matches(self, labels: Sample) -> Bool { bytes.encode(labels) == @written }
+}
+
+fn are_alike(a: Sample, b: Sample) -> Bool { bytes.encode(a) == bytes.encode(b) }
+
+test "a new value is kept and sent exactly when it can be told from the old one" {
+  all = samples()
+  for before in all {
+    for after in all {
+      var items = Collection<Int, Sample, Colors>.new(0)
+      items.put(1, :red, before)
+      :page(first) = items.changes_since(none, only_red, 10) else panic("it has no token")
+      items.put(1, :red, after)
+      :page(page) = items.changes_since(first.token, only_red, 10) else panic("it's only an edit")
+
+      expect items.get(1) is some(kept) and are_alike(kept, after)
+      if are_alike(before, after) {
+        expect page.changes.is_empty()
+      } else {
+        expect page.changes is [:updated(1, sent)] and are_alike(sent, after)
+      }
+    }
+  }
+}
+
+test "new labels count as a change exactly when a filter can tell them from the old ones" {
+  all = samples()
+  for before in all {
+    for after in all {
+      filter = WrittenAs { written: bytes.encode(before) }
+      var items = Collection<Int, Int, WrittenAs>.new(1)
+      items.put(1, before, 10)
+      :page(first) = items.changes_since(none, filter, 10) else panic("it has no token")
+      items.put(1, after, 20)
+      :page(page) = items.changes_since(first.token, filter, 10) else panic("it's one removal")
+
+      is_kept = are_alike(before, after)
+      expect page.changes == [if is_kept { :updated(1, 20) } else { :removed(1) }]
+
+      // The history has room for this deletion only if the labels didn't count.
+      items.remove(1)
+      expect (items.changes_since(first.token, filter, 10) is :page(_)) == is_kept
+    }
+  }
 }
