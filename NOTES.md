@@ -19,6 +19,7 @@
 - A page that isn't the last may be short or empty. Only `has_more` says that a client is done.
 - An item that's edited while a client is paging may arrive with its new value, and then again as an update.
 - An item whose labels change but still match is sent as an update, and so is one that left the view and came back between two syncs.
+- 0.0 and -0.0 are different labels or values, and every NaN is the same one.
 - A deleted item's last value stays in memory, and in saves, until the history forgets it.
 - A token is URL-safe text. It's signed but not encrypted, so a client can tell how many writes the collection has had.
 - An empty text isn't the same as no token, and gets a demand to start over.

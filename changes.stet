@@ -9,10 +9,12 @@ import bytes { Anywhere, Bytes }
 import json { Json }
 import sha256
 import ./journal { Journal }
+import ./same
 import ./tokens { Signer }
 import ./view { Cursor }
 
 pub trait Filter = view.Filter
+pub trait Same = same.Same
 pub type Change<K, V> = view.Change<K, V>
 pub type PageSize = journal.PageSize
 
@@ -35,7 +37,7 @@ pub Answer<K: Json, V: Json> is Json
 // of filter because a token is tied to its filter's encoding, which two types could share.
 //
 // It's unique because two copies would accept each other's tokens after their writes had diverged.
-pub unique type Collection<K: Key + Owned + Copy, V: Owned + Copy + Equal, F: Filter + Bytes<Anywhere>> {
+pub unique type Collection<K: Key + Owned + Copy, V: Owned + Copy + Same, F: Filter + Bytes<Anywhere>> {
   internal readonly journal: Journal<K, F.Labels, V>,
   internal readonly signer: Signer,
 }
@@ -63,7 +65,8 @@ pub fn Collection.get(self, key: K) -> read V? { (try @journal.get(key)).value }
 // Adds or replaces an item. Its labels are all that filters see of it. Keep what changes often out
 // of them, since a change of labels uses up history, and a change of value doesn't.
 //
-// If the item already has these labels and this value, nothing is recorded.
+// If the item already has these labels and this value, nothing is recorded. The order of a Map or a
+// Set is part of them.
 pub fn Collection.put(edit self, key: K, take labels: F.Labels, take value: V) {
   @journal.put(key, labels, value)
 }

@@ -4,6 +4,7 @@ part journal_spec
 
 import bytes { Anywhere, Bytes }
 import sorted { Entry, SortedMap }
+import ./same { Same }
 import ./timeline { Item, Timeline }
 import ./view { Change, Cursor, Filter, Version }
 
@@ -14,7 +15,7 @@ pub type PageSize = Int where it >= 1
 // One page of changes, and where the client stands once it has applied them.
 pub data Batch<K, V> { changes: List<Change<K, V>>, cursor: Cursor, has_more: Bool }
 
-pub type Journal<K: Key + Owned + Copy, Labels: Owned + Copy + Equal, V: Owned + Copy + Equal> {
+pub type Journal<K: Key + Owned + Copy, Labels: Owned + Copy + Same, V: Owned + Copy + Same> {
   timelines: Map<K, Timeline<Labels, V>>,
 
   // Has each version at which a key can be due: the start of each state, and its latest write.
@@ -52,18 +53,21 @@ pub fn Journal.get(self, key: K) -> read Item<Labels, V>? { (try @timelines.get(
 
 pub fn Journal.put(edit self, key: K, take labels: Labels, take value: V) {
   claim if (old self).is_valid() { @is_valid() and @continues(old self) }
-  claim if (old self).is_valid() { @get(key) == Item { labels: old labels, value: old value } }
+  claim if (old self).is_valid() {
+    identical(@get(key), some(Item { labels: old labels, value: old value }))
+  }
+
   claim if (old self).is_valid() { @has_same_items(old self, except: key) }
   claim @history_limit == old @history_limit
     and (identical(self, old self) or @history_size() <= @history_limit)
 
-  spec is_relabeled = (old self).get(key) is some(was) and was.labels != old labels
+  spec is_relabeled = (old self).get(key) is some(was) and not identical(was.labels, old labels)
   claim if (old self).history_size() <= @history_limit {
     @has_history_after(old self, is_relabeled)
   }
 
   item = Item { labels, value }
-  if @get(key) == item { return }
+  if @get(key) is some(current) and Same.is_same(current, item) { return }
 
   @write(key, item)
   @trim_history()
@@ -103,7 +107,8 @@ internal fn Journal.write(edit self, key: K, take item: Item<Labels, V>?) {
   }
 
   claim @history_limit == old @history_limit and @horizon == old @horizon
-  spec is_removal = (old self).get(key) is some(was) and (old item)?.labels != was.labels
+  spec is_removal =
+    (old self).get(key) is some(was) and not identical((old item)?.labels, some(was.labels))
   claim @version == old @version + 1
   claim @remembered()
     == if is_removal { (old self).remembered() + [@version] } else { (old self).remembered() }
@@ -124,7 +129,7 @@ internal fn Journal.write(edit self, key: K, take item: Item<Labels, V>?) {
 }
 
 // Returns true if the write began a state, and false if it only changed the value.
-internal fn write_timeline<K: Key + Owned + Copy, Labels: Owned + Copy + Equal, V: Owned + Copy>(
+internal fn write_timeline<K: Key + Owned + Copy, Labels: Owned + Copy + Same, V: Owned + Copy>(
   edit timeline: Timeline<Labels, V>,
   edit log: SortedMap<Version, K>,
   key: K,
@@ -145,13 +150,14 @@ internal fn write_timeline<K: Key + Owned + Copy, Labels: Owned + Copy + Equal, 
 
   claim timeline.written == version and identical(timeline.current(), old item)
   claim timeline.keeps_past_of(old timeline, version)
-  claim result != ((old timeline).current() is some(was) and (old item)?.labels == was.labels)
+  claim result
+    != ((old timeline).current() is some(was) and identical((old item)?.labels, some(was.labels)))
 
   if timeline.last_edit() is some(earlier) { _ = log.remove(earlier) }
   add_entry(edit log, version, key)
 
   keeps_labels =
-    item is some(new) and timeline.current() is some(current) and new.labels == current.labels
+    item is some(new) and timeline.current() is some(current) and new.labels.is_same(current.labels)
   match take item {
     some(edited) if keeps_labels => timeline.overwrite(version, edited.value)
     other => timeline.begin_state(version, other)
@@ -209,7 +215,7 @@ internal fn Journal.forget_oldest(edit self) {
   prove if (old self).is_valid() { @keeps_views_of(old self) }
 }
 
-fn forget_states<K: Key + Owned + Copy, Labels: Owned + Copy + Equal, V: Owned + Copy>(
+fn forget_states<K: Key + Owned + Copy, Labels: Owned + Copy + Same, V: Owned + Copy>(
   edit timeline: Timeline<Labels, V>,
   edit log: SortedMap<Version, K>,
   key: K,

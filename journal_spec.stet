@@ -54,7 +54,7 @@ pub spec fn Journal.is_valid(self) -> Bool {
 }
 
 // The log has this key at every version where it can be due, and at no others.
-spec fn is_logged<K: Key + Owned + Copy, Labels: Owned + Copy + Equal, V: Owned + Copy>(
+spec fn is_logged<K: Key + Owned + Copy, Labels: Owned + Copy + Same, V: Owned + Copy>(
   timeline: Timeline<Labels, V>,
   log: SortedMap<Version, K>,
   key: K,
@@ -163,7 +163,7 @@ spec fn reached<K: Owned>(entries: [Entry<Version, K>], visited: Int, round: Cur
   if 0 < visited <= entries.size { entries[visited - 1].key } else { round.at }
 }
 
-proof fn finds_unread_log<K: Key + Owned + Copy, Labels: Owned + Copy + Equal, V: Owned + Copy + Equal>(
+proof fn finds_unread_log<K: Key + Owned + Copy, Labels: Owned + Copy + Same, V: Owned + Copy + Same>(
   journal: Journal<K, Labels, V>,
   round: Cursor,
 ) {
@@ -176,7 +176,7 @@ proof fn finds_unread_log<K: Key + Owned + Copy, Labels: Owned + Copy + Equal, V
 }
 
 // No key is due at a version that isn't in the log.
-proof fn skips_unlogged<K: Key + Owned + Copy, Labels: Owned + Copy + Equal, V: Owned + Copy + Equal, F: Filter of Labels>(
+proof fn skips_unlogged<K: Key + Owned + Copy, Labels: Owned + Copy + Same, V: Owned + Copy + Same, F: Filter of Labels>(
   journal: Journal<K, Labels, V>,
   changes: [Change<K, V>],
   done: Int,

@@ -61,11 +61,18 @@ type Sample =
   | boxed(Box<F64>)
   | frozen(Frozen<F64>)
   | meters(Meters)
+  | lent(Gauge)
 
 Sample is Bytes
 
 data Point { name: Text, x: F64 }
 type Meters = distinct F64
+
+// Its field is private, so it's only compared exactly because it's lent.
+type Gauge { level: F64 }
+
+Gauge is Bytes
+Gauge is Same { may read }
 
 fn samples() -> List<Sample> {
   var all: List<Sample> = [:optional(none), :record(Point { name: "other", x: 0.0 })]
@@ -80,6 +87,7 @@ fn samples() -> List<Sample> {
       :boxed(Box.of(x)),
       :frozen(Frozen.of(x)),
       :meters(Meters(x)),
+      :lent(Gauge { level: x }),
     ])
 
     key_lists: List<List<Int>> = [[], [1], [2], [1, 2], [2, 1]]

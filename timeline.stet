@@ -2,6 +2,7 @@
 part timeline_spec
 
 import bytes { Anywhere, Bytes }
+import ./same { Same }
 import ./view { Change, Cursor, Filter, Version }
 
 pub data Item<Labels: Owned, V: Owned> { labels: Labels, value: V }
@@ -10,7 +11,7 @@ pub data Item<Labels: Owned, V: Owned> { labels: Labels, value: V }
 // value, so a state that has ended holds the last one that it had.
 pub data State<Labels: Owned, V: Owned> { since: Version, item: Item<Labels, V>? }
 
-pub type Timeline<Labels: Owned + Copy + Equal, V: Owned + Copy> {
+pub type Timeline<Labels: Owned + Copy + Same, V: Owned + Copy> {
   pub readonly states: Deque<State<Labels, V>>,  // The oldest is first.
   pub readonly written: Version,  // The version of the latest write.
   peak: Size = 0,  // The most states that it has had since it last gave back memory.

@@ -1,12 +1,13 @@
 // The terms that the package's modules share: what a client wants, how far it has read, and what
 // it's told.
+import ./same { Same }
 
 // Writes are numbered from 1, and a collection's version is the number of its latest write.
 pub type Version = Int where it >= 0
 
 // Chooses the items that a client wants. The answer must depend only on the filter and the labels.
 pub trait Filter {
-  type Labels: Owned + Copy + Equal
+  type Labels: Owned + Copy + Same
   matches(self, labels: Self.Labels) -> Bool uses nothing
 }
 
