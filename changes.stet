@@ -121,12 +121,22 @@ BadSave is Shown {
 
 const checksum_size = 32
 
+// A save begins with this, unless it's from the first release.
+const format_mark = "changes 2"
+
+// The first release didn't write the versions of the user's records, so they're read as current.
+type Unversioned<K: Key + Owned + Copy, Labels: Owned + Copy + Same, V: Owned + Copy + Same> =
+  distinct Journal<K, Labels, V>
+
+Unversioned<K: Bytes<Anywhere>, Labels: Bytes<Anywhere>, V: Bytes<Anywhere>> is Bytes<Anywhere>
+
 // The whole collection as bytes, so that its tokens can outlive a restart. They include deleted
 // items and the secrets that sign tokens, so keep them from clients.
 pub fn Collection.save<K: Bytes<Anywhere>, V: Bytes<Anywhere>, F: Filter of Bytes<Anywhere>>(
   self,
 ) -> List<u8> {
-  var saved = bytes.encode(@signer)
+  var saved = copy format_mark.bytes
+  bytes.encode_to(@signer, edit saved)
   bytes.encode_to(@journal, edit saved)
   saved.extend(sha256.sha256(saved))
   saved
@@ -151,9 +161,16 @@ pub fn Collection.restore<K: Bytes<Anywhere>, V: Bytes<Anywhere>, F: Filter of B
   contents = saved.slice(0, saved.size - checksum_size) else fail BadSave {}
   if sha256.sha256(contents)[..] != saved[contents.size..] { fail BadSave {} }
 
-  var at = 0
+  has_versions = contents.starts_with(format_mark)
+  var at = if has_versions { format_mark.size } else { 0 }
   signer = bytes.try_decode_at<Signer>(contents, edit at) else fail BadSave {}
-  decoded = bytes.try_decode<Journal<K, F.Labels, V>>(contents[at..]) else fail BadSave {}
+  decoded = if has_versions {
+    bytes.try_decode<Journal<K, F.Labels, V>>(contents[at..]) else fail BadSave {}
+  } else {
+    older = bytes.try_decode<Unversioned<K, F.Labels, V>>(contents[at..]) else fail BadSave {}
+    older.value
+  }
+
   Collection<K, V, F> { journal: decoded, signer }.restarted(history_limit)
 }
 

@@ -31,7 +31,9 @@ pub type Journal<K: Key + Owned + Copy, Labels: Owned + Copy + Same, V: Owned + 
   pub readonly size: Size,
 }
 
-pub Journal<K: Bytes<Anywhere>, Labels: Bytes<Anywhere>, V: Bytes<Anywhere>> is Bytes<Anywhere>
+pub Journal<K: Bytes<Anywhere>, Labels: Bytes<Anywhere>, V: Bytes<Anywhere>> is Bytes<Anywhere> {
+  is_saved = true  // So that a restore can upgrade the user's records.
+}
 
 pub fn Journal.new(history_limit: Size) -> Journal<K, Labels, V> {
   claim result.is_valid() and result.history_size() == 0 and result.history_limit == history_limit

@@ -73,3 +73,11 @@ test "a save from the first release, which has no versions, is read as today's t
     saved = prices.save()
   }
 }
+
+test "a save from the release that began to write versions still works" {
+  text = "Y2hhbmdlcyAygQd+oQJtD9iQWCA47fZuWNLPacQdoa34LGw1Ftyf9vucomd0cUQ0Aqe1KwCHU04AbiaRkpquy+bo"
+    + "/PpiAYL/CS09AaECqxzerAGClJFQqYIAAMw5Ahn0AcAowGIBAQoAQAEBDT09JnSaA+nKJ7htG4on/F7lVWs1i3It"
+    + "9bLl5hNuwzM="
+  saved = codec.from_base64(text) else panic("it's base64")
+  expect Collection<Int, Price, Colors>.restore(saved, 10).get(1) == Price { amount: 500 }
+}
