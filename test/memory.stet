@@ -1,6 +1,8 @@
-// Checks that an item takes room for one value, however large the value's type is.
+// Checks that an item takes room for one value, however large the value's type is, and whatever
+// happened to it before the history's horizon.
 import bytes { Bytes }
 import changes { Collection, Filter }
+import random
 import unix { Process }
 
 const item_count = 100_000
@@ -28,4 +30,15 @@ fn main() {
   var items = Collection<Int, [u8; value_size], Everything>.new(history_limit: 100)
   for key in 0..item_count { items.put(key, 0, [1; value_size]) }
   check_memory("added", at_start)
+
+  // Each item gets a few edits, changes of labels and deletions, which are soon forgotten.
+  var rng = random.new(1)
+  for key in 0..item_count {
+    for _ in 0..=rng.below(8) {
+      if rng.below(4) == 0 { items.remove(key) }
+      items.put(key, rng.below(2), [u8(rng.below(256)); value_size])
+    }
+  }
+
+  check_memory("rewritten", at_start)
 }
