@@ -37,7 +37,9 @@ pub fn Timeline.begin_state(edit self, version: Version, take item: Item<Labels,
   claim identical(@states.items(), old @states.items() + [State { since: version, item: old item }])
   claim @keeps_past_of(old self, version)
 
-  @states.push_back(State { since: version, item })
+  // Most keys only ever have one state, and a first push would make room for four.
+  state = State { since: version, item }
+  if @states.is_empty() { @states = Deque.of([state]) } else { @states.push_back(state) }
   @written = version
 }
 
@@ -79,8 +81,8 @@ pub fn Timeline.forget_oldest(edit self, horizon: Version) -> Version? {
   @peak = max(@peak, @states.size)
   @states.pop_front()
 
-  // Otherwise every key that once filled the history would keep room for all of it.
-  if @states.size < @peak / 4 {
+  // Otherwise every key would keep room for all the history that it once had.
+  if @states.size == 1 or @states.size < @peak / 4 {
     @states.shrink_to_fit()
     @peak = @states.size
   }
