@@ -85,6 +85,11 @@ pub fn Collection.changes_since(self, token: Str?, filter: F, page_size: PageSiz
     result is :start_over(:unrecognized)
   }
 
+  // This doesn't go through `cursor_of`, so a slip there can't let a bad token in.
+  claim if @is_valid() and token is some(text) and result is :page(_) {
+    any position: Cursor { @signer.is_signed(text, position, bytes.written(filter)) }
+  }
+
   // A page is the journal's, and its token holds the journal's next cursor.
   claim if @is_valid() and result is :page(page) {
     @cursor_of(token, bytes.encode(filter)) is some(position)

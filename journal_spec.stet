@@ -3,10 +3,9 @@ part of journal
 
 pub spec fn Journal.history_size(self) -> Int { @history.size }
 
-// At a million writes a second, the versions last for 290,000 years.
-pub spec fn Journal.has_room(self) -> Bool {
-  @version < Int.max_value() and @log.size < max_log_size
-}
+// At a million writes a second, the versions last for 290,000 years. The log's size is written out,
+// so that lowering the code's limit breaks the proofs.
+pub spec fn Journal.has_room(self) -> Bool { @version < Int.max_value() and @log.size < 1 << 47 }
 
 // The versions of the deletions and changes of labels that are remembered, oldest first.
 pub spec fn Journal.remembered(self) -> [Int] { @history.items() }

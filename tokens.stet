@@ -21,6 +21,7 @@ pub Signer is Bytes
 
 pub fn Signer.new() -> Signer {
   claim result.is_valid()
+  claim any Random.bytes(size) returned fresh { size >= 32 and result.signs_with(fresh, after: -1) }
 
   Signer { epochs: [Epoch { first_version: 0, secret: Random.bytes(secret_size) }] }
 }

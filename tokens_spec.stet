@@ -55,7 +55,7 @@ pub spec fn Signer.is_token(
 }
 
 // The token holds this cursor, and is signed for this filter by the secret of its version.
-spec fn Signer.is_signed(self, token: Str, cursor: Cursor, filter: [u8]) -> Bool {
+pub spec fn Signer.is_signed(self, token: Str, cursor: Cursor, filter: [u8]) -> Bool {
   codec.from_base64_exact(token, codec.base64_url_safe) is some(decoded)
     and decoded.size >= 16
     and bytes.try_decode<(Version, Version, Version, Version)>(decoded[16..])
