@@ -117,7 +117,7 @@ fn Collection.cursor_of(self, token: Str?, encoded_filter: [u8]) -> Cursor? {
   if cursor.to <= @journal.version { cursor } else { none }
 }
 
-// The bytes aren't a save of a collection with these types, or have changed since.
+// The bytes aren't a save that can be read as these types, or have changed since.
 pub data BadSave {}
 
 BadSave is Shown {

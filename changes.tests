@@ -142,6 +142,23 @@ test "a token that saw a write which a restart lost is refused, however many wri
   }
 }
 
+test "a server that restores an old save can catch up with its database, as README.md says" {
+  var fruit = stocked()
+  token = red_page(fruit, none).token
+  fruit = Fruit.restore(fruit.save(), 10)
+
+  rows = Map<Text, Int>.of_pairs([("cherry", 2), ("plum", 6)])
+  everything = Colors { wanted: [:red, :green, :blue] }
+  :page(all) = fruit.changes_since(none, everything, Int.max_value()) else panic("it has no token")
+  for key, value in rows { fruit.put(key, :red, value) }
+  for change in all.changes {
+    if not rows.has(change.key()) { fruit.remove(change.key()) }
+  }
+
+  expect red_page(fruit, token).changes == [:added("plum", 6), :removed("apple")]
+  expect fruit.size() == 2
+}
+
 test "two restores of one save share the tokens from before their writes, and no others" {
   saved = stocked().save()
   var one = Fruit.restore(saved, 10), other = Fruit.restore(saved, 10)
