@@ -1,14 +1,7 @@
 # Notes
 
 ## Open questions about the spec
-- **What counts as deletion history?** To say that an item stopped matching a filter, the package has to remember what it used to match. So the server gives each item *labels*, which are all that a filter sees, and a change of labels counts against the history limit, as a deletion does. An edit that keeps the labels doesn't count, so it never expires a token.
-- **Is the bound a count or an age?** It's a count, since that's what bounds memory. The server chooses it.
-- **May a page hold an item that was deleted while the client was paging?** Yes. It comes with its last value, and a later page removes it. Skipping it would leave the server unsure what the client holds, and so unable to tell an addition from an update.
-- **Is a value that changed and changed back a net change?** It's sent as an update, since overwritten values aren't kept.
-- **Should `restore` check a save in full?** It trusts one whose checksum is right, so one that's altered on purpose can cause a panic later. Whoever can alter a save can already change its items and read its secrets, and a full check would double the time of a save and restore.
-- **Should `save` check that it can be read back?** It doesn't, so one `json.Tree` over 100 levels deep spoils a save, which only shows at the restore. A check would take as long as a restore, and `save` would have to be able to fail.
 - **Should an upgrade of the saved types make clients start over?** It doesn't, so they keep the old values until the server changes its filter's data. The alternative sends everything again, even if clients can't see the difference.
-- **Should a collection list its keys?** Catching up with a database needs them, and for now that takes a filter that matches everything, and a copy of every value.
 
 ## Rules that must always hold
 1. A client that reads to the last page holds exactly the current filtered collection, whatever was written between its pages.
@@ -20,6 +13,12 @@
 7. No token or run of writes can stop the server.
 
 ## Other rules
+- A change of labels counts against the history limit, as a deletion does, and an edit that keeps the labels doesn't. The limit is a count, and not an age.
+- An item that's deleted while a client is paging may be sent with its last value, and then removed by a later page.
+- A value that changed and changed back is sent as an update.
+- `restore` trusts a save whose checksum is right, so one that's altered on purpose can cause a panic later.
+- `save` doesn't check that its bytes read back.
+- `keys()` gives each current key exactly once, in any order, and no deleted one, even while the history remembers it. It copies no values and changes nothing.
 - A page that isn't the last may be short or empty. Only `has_more` says that a client is done.
 - An item that's edited while a client is paging may arrive with its new value, and then again as an update.
 - An item whose labels change but still match is sent as an update, and so is one that left the view and came back between two syncs.
