@@ -18,7 +18,7 @@
 - A value that changed and changed back is sent as an update.
 - `restore` trusts a save whose checksum is right, so one that's altered on purpose can cause a panic later.
 - `save` doesn't check that its bytes read back.
-- `keys()` gives each current key exactly once, in any order, and no deleted one, even while the history remembers it. It copies no values and changes nothing.
+- `keys()` leaves out a deleted key, even while the history remembers it.
 - A page that isn't the last may be short or empty. Only `has_more` says that a client is done.
 - An item that's edited while a client is paging may arrive with its new value, and then again as an update.
 - An item whose labels change but still match is sent as an update, and so is one that left the view and came back between two syncs.

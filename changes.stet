@@ -62,6 +62,16 @@ pub fn Collection.size(self) -> Size { @journal.size }
 
 pub fn Collection.get(self, key: K) -> read V? { (try @journal.get(key)).value }
 
+// The keys of the current items, in no particular order.
+pub fn Collection.keys(self) -> List<K> {
+  claim every key: K { result.has(key) == (@get(key) is not none) }
+  claim every i, key in result {
+    every j in 0..i { result[j] != key }
+  }
+
+  @journal.keys()
+}
+
 // Adds or replaces an item. Its labels are all that filters see of it. Keep what changes often out
 // of them, since a change of labels uses up history, and a change of value doesn't.
 //

@@ -142,17 +142,31 @@ test "a token that saw a write which a restart lost is refused, however many wri
   }
 }
 
+test "the keys leave out a deleted item, though the history remembers it" {
+  var numbers = Collection<Int, Int, Colors>.new(10)
+  expect numbers.keys().is_empty()
+
+  for key in 1..=3 { numbers.put(key, :red, 0) }
+  numbers.remove(2)
+  numbers.put(3, :blue, 0)
+  expect numbers.keys().sorted() == [1, 3]
+
+  numbers = Collection<Int, Int, Colors>.restore(numbers.save(), 10)
+  expect numbers.keys().sorted() == [1, 3]
+
+  numbers.put(2, :red, 0)
+  expect numbers.keys().sorted() == [1, 2, 3]
+}
+
 test "a server that restores an old save can catch up with its database, as README.md says" {
   var fruit = stocked()
   token = red_page(fruit, none).token
   fruit = Fruit.restore(fruit.save(), 10)
 
   rows = Map<Text, Int>.of_pairs([("cherry", 2), ("plum", 6)])
-  everything = Colors { wanted: [:red, :green, :blue] }
-  :page(all) = fruit.changes_since(none, everything, Int.max_value()) else panic("it has no token")
   for key, value in rows { fruit.put(key, :red, value) }
-  for change in all.changes {
-    if not rows.has(change.key()) { fruit.remove(change.key()) }
+  for key in fruit.keys() {
+    if not rows.has(key) { fruit.remove(key) }
   }
 
   expect red_page(fruit, token).changes == [:added("plum", 6), :removed("apple")]

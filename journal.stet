@@ -53,6 +53,10 @@ pub fn Journal.new(history_limit: Size) -> Journal<K, Labels, V> {
 
 pub fn Journal.get(self, key: K) -> read Item<Labels, V>? { (try @timelines.get(key)).current() }
 
+pub fn Journal.keys(self) -> List<K> {
+  @timelines.filter_map((key, timeline) => if timeline.current() is none { none } else { key })
+}
+
 pub fn Journal.put(edit self, key: K, take labels: Labels, take value: V) {
   claim if (old self).is_valid() { @is_valid() and @continues(old self) }
   claim if (old self).is_valid() {

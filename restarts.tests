@@ -126,6 +126,7 @@ test "clients agree with the model across restores of new and old saves" (seed: 
 
     rows = server.model.rows()
     expect server.numbers.size() == rows.size
+    expect server.numbers.keys().sorted() == rows.keys().sorted()
     for key in 0..key_count { expect server.numbers.get(key) == rows.get(key)?.value }
   }
 }

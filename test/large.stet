@@ -88,6 +88,10 @@ fn main() {
     server.numbers = Numbers.restore(server.numbers.save(), history_limit)
   })
 
+  var keys = List<Int>()
+  timed("list the keys", () => { keys = server.numbers.keys() })
+  if keys.sorted() != server.plain.keys().sorted() { panic("these aren't the current keys") }
+
   timed("catch up on 0.1%", () => narrow.sync(edit server, 10))
   narrow.check(server)
   timed("catch up on all", () => wide.sync(edit server, 0))

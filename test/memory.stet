@@ -41,4 +41,8 @@ fn main() {
   }
 
   check_memory("rewritten", at_start)
+
+  // A copy of the values would take them over the limit.
+  if items.keys().size != item_count { panic("a key is missing") }
+  check_memory("listed", at_start)
 }
