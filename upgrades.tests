@@ -1,8 +1,8 @@
 // Restores saves that were made when the user's types were at an earlier version.
-import bytes { Bytes }
+import bytes { Anywhere, Bytes }
 import codec
-import ./changes { Collection, Filter }
-import ./helpers { Colors }
+import ./changes { Change, Collection, Filter, Page, PageSize, Same }
+import ./helpers { Colors, only_red }
 
 // The first release kept dollars, and the second keeps cents.
 data PriceV1 is Bytes { amount: u16 }
@@ -63,21 +63,167 @@ test "an old save reads as if today's types had been written, however often it's
   }
 }
 
-test "a save from the first release, which has no versions, is read as today's types" {
+fn page_of<K: Key + Owned + Copy, V: Owned + Copy + Same, F: Filter + Bytes<Anywhere>>(
+  items: Collection<K, V, F>,
+  token: Str?,
+  filter: F,
+  page_size: PageSize = 10,
+) -> Page<K, V> {
+  :page(page) = items.changes_since(token, filter, page_size) else panic("it has to start over")
+  page
+}
+
+type Dollars = Collection<Int, PriceV1, Colors>
+type Cents = Collection<Int, Price, Colors>
+
+// A save of one item at $5, and the token of a client that has it.
+fn synced_in_dollars() -> (List<u8>, Text) {
+  var prices = Dollars.new(10)
+  prices.put(1, :red, PriceV1 { amount: 5 })
+  (prices.save(), page_of(prices, none, only_red).token)
+}
+
+test "a client has to start over after an upgrade of the values" {
+  (saved, token) = synced_in_dollars()
+  prices = Cents.restore(saved, 10)
+  expect prices.changes_since(token, only_red, 10) == :start_over(:unrecognized)
+  expect page_of(prices, none, only_red)
+    is Page { changes: [:added(1, Price { amount: 500 })], has_more: false, .. }
+}
+
+test "later restores refuse a token from before an upgrade, and answer one from after it" {
+  (saved, before) = synced_in_dollars()
+  var prices = Cents.restore(saved, 10)
+  after = page_of(prices, none, only_red).token
+  for _ in 0..2 { prices = Cents.restore(prices.save(), 10) }
+  expect prices.changes_since(before, only_red, 10) == :start_over(:unrecognized)
+  expect page_of(prices, after, only_red) is Page { changes: [], has_more: false, .. }
+
+  prices.put(1, :red, Price { amount: 600 })
+  expect page_of(prices, after, only_red).changes == [:updated(1, Price { amount: 600 })]
+}
+
+test "a rollback refuses a token from the upgraded server, and answers one from before it" {
+  (saved, before) = synced_in_dollars()
+  after = page_of(Cents.restore(saved, 10), none, only_red).token
+  prices = Dollars.restore(saved, 10)
+  expect prices.changes_since(after, only_red, 10) == :start_over(:unrecognized)
+  expect page_of(prices, before, only_red) is Page { changes: [], has_more: false, .. }
+}
+
+// The second release merges support into sales.
+data TeamV1 is Bytes { name: Text }
+data Team { name: Text }
+
+Team is Bytes {
+  version = 2
+  fn upgrade(take old: TeamV1) -> Team {
+    Team { name: if old.name == "support" { "sales" } else { old.name } }
+  }
+}
+
+data InTeamV1 is Bytes { name: Text }
+data InTeam is Bytes { name: Text }
+
+InTeamV1 is Filter {
+  fn matches(self, labels: TeamV1) -> Bool { labels.name == @name }
+}
+
+InTeam is Filter {
+  fn matches(self, labels: Team) -> Bool { labels.name == @name }
+}
+
+test "clients have to start over after an upgrade of the labels" {
+  var older = Collection<Int, Int, InTeamV1>.new(10)
+  older.put(1, TeamV1 { name: "sales" }, 10)
+  older.put(2, TeamV1 { name: "support" }, 20)
+  merged = Collection<Int, Int, InTeam>.restore(older.save(), 10)
+  for name in ["sales", "support"] {
+    token = page_of(older, none, InTeamV1 { name }).token
+    expect merged.changes_since(token, InTeam { name }, 10) == :start_over(:unrecognized)
+  }
+
+  expect page_of(merged, none, InTeam { name: "sales" }).changes == [:added(1, 10), :added(2, 20)]
+  expect page_of(merged, none, InTeam { name: "support" })
+    is Page { changes: [], has_more: false, .. }
+}
+
+data Book is Bytes { title: Text }
+data RatedBook is Bytes { title: Text, stars: Int = 3 }
+
+test "a client that's between pages has to start over after a field is added" {
+  var older = Collection<Int, Book, Colors>.new(10)
+  for key in 1..=3 { older.put(key, :red, Book { title: "part {key}" }) }
+  token = page_of(older, none, only_red, page_size: 2).token
+  rated = Collection<Int, RatedBook, Colors>.restore(older.save(), 10)
+  expect rated.changes_since(token, only_red, 10) == :start_over(:unrecognized)
+  expect page_of(rated, none, only_red).changes
+    == [1, 2, 3].map(key => Change.added(key, RatedBook { title: "part {key}", stars: 3 }))
+}
+
+data IdV1 is Bytes { number: Int }
+data Id { number: Int }
+
+Id is Bytes {
+  version = 2
+  fn upgrade(take old: IdV1) -> Id { Id { number: old.number / 10 } }
+}
+
+test "a client has to start over after an upgrade of the keys" {
+  var older = Collection<IdV1, Int, Colors>.new(10)
+  for number in [10, 20] { older.put(IdV1 { number }, :red, 0) }
+  token = page_of(older, none, only_red).token
+  renumbered = Collection<Id, Int, Colors>.restore(older.save(), 10)
+  expect renumbered.changes_since(token, only_red, 10) == :start_over(:unrecognized)
+  expect renumbered.keys().map(id => id.number).sorted() == [1, 2]
+}
+
+test "a type that has an upgrade keeps its tokens if none was needed, whatever the limit" {
+  var prices = Cents.new(10)
+  prices.put(1, :red, Price { amount: 500 })
+  token = page_of(prices, none, only_red).token
+  for limit in [0, 10] { prices = Cents.restore(prices.save(), Size(limit)) }
+  expect page_of(prices, token, only_red) is Page { changes: [], has_more: false, .. }
+}
+
+// Two earlier releases of this package saved one item at 500 cents, and both issued this token.
+const earlier_token = "wWOYjd0MZyx0xxi5mkHOTGQBAQEB"
+
+// These saves were made in a test, so their secret is the first that any test draws. This uses that
+// draw up, or a new secret couldn't be told from theirs.
+fn earlier_save(text: Str) -> List<u8> {
+  _ = Random.bytes(32)
+  codec.from_base64(text) else panic("it's base64")
+}
+
+fn first_release_save() -> List<u8> {
   text = "gQd+oQJtD9iQWCA47fZuWNLPacQdoa34LGw1Ftyf9vucomd0cUQ0Aqe1KwCHU04AbiaRkpquy+bo/PpiAYL/CS09"
     + "AaECqxzerAGClJFQqYHMORn0AcAowGIBAQoAQAEBCQoUr8DPJZ9Sy5Afl4ugdxvjUdHXPwNFWxPKLu3LMyo="
-  var saved = codec.from_base64(text) else panic("it's base64")
+  earlier_save(text)
+}
+
+test "a save from the first release, which has no versions, is read as today's types" {
+  var saved = first_release_save()
   for _ in 0..2 {
     prices = Collection<Int, Price, Colors>.restore(saved, 10)
     expect prices.get(1) == Price { amount: 500 }
+    expect page_of(prices, earlier_token, only_red).changes.is_empty()
     saved = prices.save()
   }
+}
+
+data TaxedPrice is Bytes { amount: Int, tax: Int = 0 }
+
+test "a client has to start over if a field was added since a save from the first release" {
+  prices = Collection<Int, TaxedPrice, Colors>.restore(first_release_save(), 10)
+  expect prices.changes_since(earlier_token, only_red, 10) == :start_over(:unrecognized)
 }
 
 test "a save from the release that began to write versions still works" {
   text = "Y2hhbmdlcyAygQd+oQJtD9iQWCA47fZuWNLPacQdoa34LGw1Ftyf9vucomd0cUQ0Aqe1KwCHU04AbiaRkpquy+bo"
     + "/PpiAYL/CS09AaECqxzerAGClJFQqYIAAMw5Ahn0AcAowGIBAQoAQAEBDT09JnSaA+nKJ7htG4on/F7lVWs1i3It"
     + "9bLl5hNuwzM="
-  saved = codec.from_base64(text) else panic("it's base64")
-  expect Collection<Int, Price, Colors>.restore(saved, 10).get(1) == Price { amount: 500 }
+  prices = Collection<Int, Price, Colors>.restore(earlier_save(text), 10)
+  expect prices.get(1) == Price { amount: 500 }
+  expect page_of(prices, earlier_token, only_red).changes.is_empty()
 }
