@@ -173,6 +173,16 @@ pub fn Collection.restore<K: Bytes<Anywhere>, V: Bytes<Anywhere>, F: Filter of B
 
   claim if succeeds { Collection.restarted.calls.size == 1 }
 
+  // Clients hold what was saved, so if it's read as anything else, no token keeps its secret.
+  claim before Collection<K, V, F>.restarted(decoded, _) {
+    written = saved[..saved.size - 32]
+    written.ends_with(bytes.encode(decoded.journal))
+      or written.ends_with(bytes.encode(Unversioned<K, F.Labels, V>(decoded.journal)))
+      or any Random.bytes(size) returned fresh {
+        size >= 32 and decoded.signer.signs_with(fresh, after: -1)
+      }
+  }
+
   contents = saved.slice(0, saved.size - checksum_size) else fail BadSave {}
   if sha256.sha256(contents)[..] != saved[contents.size..] { fail BadSave {} }
 

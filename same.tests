@@ -157,3 +157,14 @@ test "new labels count as a change exactly when a filter can tell them from the 
     }
   }
 }
+
+test "a token outlives a restore with the same types, whatever the labels and values hold" {
+  for sample in samples() {
+    filter = WrittenAs { written: bytes.encode(sample) }
+    var items = Collection<Int, Sample, WrittenAs>.new(0)
+    items.put(1, sample, sample)
+    :page(first) = items.changes_since(none, filter, 10) else panic("it has no token")
+    items = Collection<Int, Sample, WrittenAs>.restore(items.save(), 0)
+    expect items.changes_since(first.token, filter, 10) is :page(page) and page.changes.is_empty()
+  }
+}
