@@ -1,14 +1,15 @@
 # Notes
 
 ## Open questions about the spec
-- **Should an upgrade of the saved types make clients start over?** It doesn't, so they keep the old values until the server changes its filter's data. The alternative sends everything again, even if clients can't see the difference.
+- **What if an unchanged type alters a value as it's read,** as a `from_stand_in` that trims its text does? Rules 1 and 5 clash, since clients hold a value that the server no longer has. Rule 1 wins, and they start over.
+- **Should a save describe its types?** It doesn't, so a field that's added or dropped goes unnoticed if the bytes stay the same, as when a `bytes.Unknown` carries it through a rollback. Noticing that would take a new format of save, which the last release couldn't read.
 
 ## Rules that must always hold
-1. A client that reads to the last page holds exactly the current filtered collection, whatever was written between its pages.
+1. A client that reads to the last page holds exactly the current filtered collection, whatever was written between its pages, and also across a release that changes the saved types.
 2. A token that can't be answered correctly gets a demand to start over, and never a partial answer.
 3. Changes are net and truthful: I'm only told to add what I don't hold, and to update or remove what I do.
 4. I'm never told about an item that didn't match my filter, not even its key, and I'm never sent a value that an item only had outside my filter.
-5. The deletion history never exceeds its limit, and I don't have to start over while it still covers my token, however often the server has restarted, unless a restart lost a write that my token saw.
+5. The deletion history never exceeds its limit, and I don't have to start over while it still covers my token, however often the server has restarted with the same types, unless a restart lost a write that my token saw.
 6. A page never exceeds the size that I asked for, and paging ends once the writes stop.
 7. No token or run of writes can stop the server.
 
@@ -27,4 +28,6 @@
 - A token is URL-safe text. It's signed but not encrypted, so a client can tell how many writes the collection has had.
 - An empty text isn't the same as no token, and gets a demand to start over.
 - A token whose position is impossible is unrecognized, even if its signature is right.
+- If the types changed but the save holds nothing that they affect, its tokens go on working. A deleted or relabeled item that the history remembers counts as part of the save.
+- A save in which an upgrade merges two keys, even deleted ones that are remembered, is a `BadSave`.
 - Raising the history limit at a restore doesn't revive tokens that had expired.

@@ -27,7 +27,7 @@ pub data Page<K, V> {
 // Why a client has to drop all that it holds, and ask again with no token.
 pub type Reason =
   | too_old       // The history no longer reaches back to the token.
-  | unrecognized  // The token is damaged, or is for another filter or another collection.
+  | unrecognized  // The token is damaged, for another filter or collection, or predates an upgrade.
 
 pub type Answer<K, V> = page(Page<K, V>) | start_over(Reason)
 
@@ -158,7 +158,8 @@ pub fn Collection.save<K: Bytes<Anywhere>, V: Bytes<Anywhere>, F: Filter of Byte
 }
 
 // Reads what `save` returned. The save needn't be the latest: a token that was issued after a write
-// that it lacks gets a demand to start over, and earlier ones go on working.
+// that it lacks gets a demand to start over, and earlier ones go on working. But if any key,
+// labels or value is read differently from how it was saved, as by an upgrade, no token does.
 pub fn Collection.restore<K: Bytes<Anywhere>, V: Bytes<Anywhere>, F: Filter of Bytes<Anywhere>>(
   saved: [u8],
   history_limit: Size,
@@ -188,18 +189,27 @@ pub fn Collection.restore<K: Bytes<Anywhere>, V: Bytes<Anywhere>, F: Filter of B
 
   has_versions = contents.starts_with(format_mark)
   var at = if has_versions { format_mark.size } else { 0 }
-  signer = bytes.try_decode_at<Signer>(contents, edit at) else fail BadSave {}
-  decoded = if has_versions {
-    bytes.try_decode<Journal<K, F.Labels, V>>(contents[at..]) else fail BadSave {}
+  saved_signer = bytes.try_decode_at<Signer>(contents, edit at) else fail BadSave {}
+  (decoded, is_as_saved) = if has_versions {
+    decode_and_compare<Journal<K, F.Labels, V>>(contents[at..])
   } else {
-    older = bytes.try_decode<Unversioned<K, F.Labels, V>>(contents[at..]) else fail BadSave {}
-    older.value
+    (older, is_as_saved) = decode_and_compare<Unversioned<K, F.Labels, V>>(contents[at..])
+    (older.value, is_as_saved)
   }
 
+  signer = if is_as_saved { saved_signer } else { Signer.new() }
   Collection<K, V, F> { journal: decoded, signer }.restarted(history_limit)
 }
 
-// All that a restore does once it has read the bytes.
+// Reads a value, and says whether it would be written as the same bytes. A reader doesn't report
+// that it ran an upgrade, filled in a field or skipped one, but each of those changes the bytes.
+fn decode_and_compare<T: Owned + Bytes<Anywhere>>(written: [u8]) -> (T, Bool) fails BadSave {
+  value = bytes.try_decode<T>(written) else fail BadSave {}
+  is_as_written = bytes.encode(value) == written
+  (value, is_as_written)
+}
+
+// All that a restore does once it has read the bytes and chosen its signer.
 internal fn Collection.restarted(take self, history_limit: Size) -> Collection<K, V, F>
     uses Random {
   spec before = old self

@@ -1,7 +1,7 @@
-// Restores saves that were made when the user's types were at an earlier version.
+// Restores saves that were made with the user's earlier types, and sends tokens from that time.
 import bytes { Anywhere, Bytes }
 import codec
-import ./changes { Change, Collection, Filter, Page, PageSize, Same }
+import ./changes { BadSave, Change, Collection, Filter, Page, PageSize, Same }
 import ./helpers { Colors, only_red }
 
 // The first release kept dollars, and the second keeps cents.
@@ -176,6 +176,29 @@ test "a client has to start over after an upgrade of the keys" {
   renumbered = Collection<Id, Int, Colors>.restore(older.save(), 10)
   expect renumbered.changes_since(token, only_red, 10) == :start_over(:unrecognized)
   expect renumbered.keys().map(id => id.number).sorted() == [1, 2]
+}
+
+test "a save is refused if an upgrade merges two of its keys" {
+  var older = Collection<IdV1, Int, Colors>.new(10)
+  for number in [10, 11] { older.put(IdV1 { number }, :red, 0) }
+  expect Collection<Id, Int, Colors>.restore(older.save(), 10) fails BadSave {}
+}
+
+// It's trimmed when it's read, and not before.
+data Name { text: Text }
+
+Name is StandIn {
+  fn stand_in(self) -> Text { @text }
+  fn from_stand_in(take text: Text) -> Name? { Name { text: text.trim() } }
+}
+
+test "a client has to start over if a type's own reader alters a value, though it's the same type" {
+  var names = Collection<Int, Name, Colors>.new(10)
+  names.put(1, :red, Name { text: "Ann " })
+  token = page_of(names, none, only_red).token
+  names = Collection<Int, Name, Colors>.restore(names.save(), 10)
+  expect names.get(1) == Name { text: "Ann" }
+  expect names.changes_since(token, only_red, 10) == :start_over(:unrecognized)
 }
 
 test "a type that has an upgrade keeps its tokens if none was needed, whatever the limit" {
