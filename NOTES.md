@@ -1,17 +1,17 @@
 # Notes
 
 ## Open questions about the spec
-- **What if an unchanged type alters a value as it's read,** as a `from_stand_in` that trims its text does? Rules 1 and 5 clash, since clients hold a value that the server no longer has. Rule 1 wins, and they start over.
-- **Should a save describe its types?** It doesn't, so a field that's added or dropped goes unnoticed if the bytes stay the same, as when a `bytes.Unknown` carries it through a rollback. Noticing that would take a new format of save, which the last release couldn't read.
+- **What if a filter's type skips a field?** A named token can't carry that field, so it can't say what its client holds. Rule 1 wins over rule 5: the token works while the filter stays the same, and is unrecognized once it changes.
 
 ## Rules that must always hold
-1. A client that reads to the last page holds exactly the current filtered collection, whatever was written between its pages, and also across a release that changes the saved types.
+1. A client that reads to the last page holds exactly the current view of its latest filter, whatever was written and however its filter changed on the way, and also across a release that changes the saved types.
 2. A token that can't be answered correctly gets a demand to start over, and never a partial answer.
 3. Changes are net and truthful: I'm only told to add what I don't hold, and to update or remove what I do.
-4. I'm never told about an item that didn't match my filter, not even its key, and I'm never sent a value that an item only had outside my filter.
-5. The deletion history never exceeds its limit, and I don't have to start over while it still covers my token, however often the server has restarted with the same types, unless a restart lost a write that my token saw.
+4. I'm never told about an item that didn't match my filter, not even its key, and I'm never sent a value that an item only had outside my filter. Once my filter has changed, that means the new one, except that I'm told to remove what I hold.
+5. The deletion history never exceeds its limit, and I don't have to start over while it still covers my token, however often the server has restarted with the same types, unless a restart lost a write that my token saw. With named requests, that includes a change of filter, unless I'm still reading the pages of the last one.
 6. A page never exceeds the size that I asked for, and paging ends once the writes stop.
 7. No token or run of writes can stop the server.
+8. Someone else's named token tells me nothing. It's unrecognized under any other name, and in a plain request.
 
 ## Other rules
 - A change of labels counts against the history limit, as a deletion does, and an edit that keeps the labels doesn't. The limit is a count, and not an age.
@@ -31,3 +31,12 @@
 - If the types changed but the save holds nothing that they affect, its tokens go on working. A deleted or relabeled item that the history remembers counts as part of the save.
 - A save in which an upgrade merges two keys, even deleted ones that are remembered, is a `BadSave`.
 - Raising the history limit at a restore doesn't revive tokens that had expired.
+- If an unchanged type alters a value as it's read, as a `from_stand_in` that trims its text does, clients start over. Rule 1 outranks rule 5 there.
+- A save doesn't describe its types, so a field that's added or dropped goes unnoticed if the bytes stay the same, as when a `bytes.Unknown` carries it through a rollback. The same goes for the filter in a named token.
+- While its filter stays the same, a named request gets the same changes as a plain one.
+- After a change of filter, a held item that still matches is only sent if it would have been sent anyway. What the old view still owed is dropped, unless it's in the new one.
+- A change of filter uses up no history, and neither expires a token nor revives one. Until its pages have been read, a client's absence still counts from when it last caught up.
+- If the filter changes again, even back, before the pages of the last change have been read, the token is unrecognized. It's answered if all that's left to read was written after that change.
+- A named request accepts a plain token under any name, but only with the filter that it was issued for.
+- A named token holds one filter, or two between the pages of a change, and doesn't hold the name. Nothing is kept for each client.
+- A named token is unrecognized if a release would read its earlier filter differently or not at all, as after any upgrade of the filter's type.
