@@ -6,7 +6,7 @@ import bytes { Anywhere, Bytes }
 import sorted { Entry, SortedMap }
 import ./same { Same }
 import ./timeline { Item, Timeline }
-import ./view { Change, Cursor, Filter, Version }
+import ./view { Change, Cursor, Earlier, Filter, Version, start }
 
 const max_log_size = 1 << 47  // Such a log would take petabytes.
 
@@ -263,18 +263,22 @@ pub fn Journal.can_answer(self, cursor: Cursor) -> Bool {
   (cursor.from == 0 or cursor.from >= @horizon) and (cursor.to == 0 or cursor.to >= @horizon)
 }
 
-// The next page for a client, or none if its cursor is too old.
+// The next page for a client, or none if its cursor is too old. `earlier` is given for each page of
+// the round that changes its filter.
 pub fn Journal.read_page<K, Labels, V, F: Filter of Labels>(
   self,
   cursor: Cursor,
   filter: F,
   page_size: PageSize,
+  earlier: Earlier<F>? = none,
 ) -> Batch<K, V>? {
   require cursor.to <= @version
 
-  claim (result is not none) == @can_answer(cursor)
+  claim (result is not none) == (@can_answer(cursor) and @can_answer(earlier?.cursor else start))
   claim if result is some(batch) { batch.changes.size <= page_size }
-  claim if result is some(batch) and @is_valid() { @is_page_of(batch, @round_for(cursor), filter) }
+  claim if result is some(batch) and @is_valid() {
+    @is_page_of(batch, @round_for(cursor), filter, earlier)
+  }
 
   // Each page moves the client on, so paging ends once the writes stop.
   claim if result is some(batch) and @is_valid() and batch.has_more {
@@ -282,6 +286,7 @@ pub fn Journal.read_page<K, Labels, V, F: Filter of Labels>(
   }
 
   if not @can_answer(cursor) { return none }
+  if earlier is some(before) and not @can_answer(before.cursor) { return none }
 
   round = @round_for(cursor)
   var changes = List<Change<K, V>>()
@@ -297,18 +302,28 @@ pub fn Journal.read_page<K, Labels, V, F: Filter of Labels>(
     }
 
     invariant if @is_valid() {
-      @has_changes_until(changes, reached(entries, visited, round), round, filter)
+      @has_changes_until(changes, reached(entries, visited, round), round, filter, earlier)
     }
 
     prove if @is_valid() { identical(entry, entries[visited]) }
-    prove if @is_valid() { @has_changes_until(changes, entry.key - 1, round, filter) } by {
-      skips_unlogged(self, changes, reached(entries, visited, round), entry.key - 1, round, filter)
+    prove if @is_valid() {
+      @has_changes_until(changes, entry.key - 1, round, filter, earlier)
+    } by {
+      skips_unlogged(
+        self,
+        changes,
+        reached(entries, visited, round),
+        entry.key - 1,
+        round,
+        filter,
+        earlier,
+      )
     }
 
     spec visited += 1
     timeline = @timelines[entry.value]
     if timeline.due(round) != entry.key { continue }
-    change = timeline.net_change(entry.value, round, filter) else continue
+    change = timeline.net_change(entry.value, round, filter, earlier) else continue
 
     // Stopping only at a change that doesn't fit saves the client from asking for an empty page.
     if changes.size == page_size {
@@ -318,8 +333,18 @@ pub fn Journal.read_page<K, Labels, V, F: Filter of Labels>(
     changes.push(change)
   }
 
-  prove if @is_valid() { @has_changes_until(changes, round.to, round, filter) } by {
-    skips_unlogged(self, changes, reached(entries, visited, round), round.to, round, filter)
+  prove if @is_valid() {
+    @has_changes_until(changes, round.to, round, filter, earlier)
+  } by {
+    skips_unlogged(
+      self,
+      changes,
+      reached(entries, visited, round),
+      round.to,
+      round,
+      filter,
+      earlier,
+    )
   }
 
   finished = Cursor { from: round.to, at: round.to, to: round.to }

@@ -1,7 +1,6 @@
 import random
 import ./helpers { Color, Colors, apply_strictly, not_blue, only_red }
 import ./model { Model }
-import ./view { start }
 
 type Numbers = Journal<Int, Color, Int>
 
@@ -92,6 +91,21 @@ test "a cursor can expire between pages" {
   first = red_page(journal, start, 1)
   expect journal.remove(1)
   expect journal.read_page(first.cursor, only_red, 9) is none
+}
+
+test "a change of filter is paged like any other round, and needs the earlier cursor's history" {
+  var journal = three_red(history_limit: 1)
+  journal.put(4, :green, 40)
+  earlier = Earlier { filter: only_red, cursor: red_page(journal, start, 9).cursor }
+  expect journal.remove(2)
+
+  first = journal.read_page(start, not_blue, 1, earlier) else panic("one removal is remembered")
+  expect first.changes == [:added(4, 40)] and first.has_more
+  expect journal.read_page(first.cursor, not_blue, 1, earlier)
+    is some(Batch { changes: [:removed(2)], has_more: false, .. })
+
+  expect journal.remove(3)
+  expect journal.read_page(first.cursor, not_blue, 1, earlier) is none
 }
 
 test "forgotten keys leave nothing behind" {

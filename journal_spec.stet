@@ -111,8 +111,9 @@ pub spec fn Journal.is_page_of<K, Labels, V, F: Filter of Labels>(
   batch: Batch<K, V>,
   round: Cursor,
   filter: F,
+  earlier: Earlier<F>?,
 ) -> Bool {
-  @has_changes_until(batch.changes, batch.cursor.at, round, filter)
+  @has_changes_until(batch.changes, batch.cursor.at, round, filter, earlier)
     and batch.cursor.to == round.to
     and batch.cursor.from == (if batch.cursor.at == round.to { round.to } else { round.from })
     and (batch.cursor.at > round.at or batch.cursor.at == round.to)
@@ -125,15 +126,19 @@ pub spec fn Journal.has_changes_until<K, Labels, V, F: Filter of Labels>(
   until: Int,
   round: Cursor,
   filter: F,
+  earlier: Earlier<F>?,
 ) -> Bool {
   (every i, change in changes {
     round.at < @timeline(change.key()).due_in(round) <= until
-      and identical(@timeline(change.key()).change_in(change.key(), round, filter), some(change))
+      and identical(
+        @timeline(change.key()).change_in(change.key(), round, filter, earlier),
+        some(change),
+      )
       and every j in 0..i { changes[j].key() != change.key() }
   })
     and every key: K {
       if round.at < @timeline(key).due_in(round) <= until
-          and @timeline(key).change_in(key, round, filter) is not none {
+          and @timeline(key).change_in(key, round, filter, earlier) is not none {
         any change in changes { change.key() == key }
       }
     }
@@ -182,11 +187,12 @@ proof fn skips_unlogged<K: Key + Owned + Copy, Labels: Owned + Copy + Same, V: O
   until: Int,
   round: Cursor,
   filter: F,
+  earlier: Earlier<F>?,
 ) {
-  require journal.is_valid() and journal.has_changes_until(changes, done, round, filter)
+  require journal.is_valid() and journal.has_changes_until(changes, done, round, filter, earlier)
   require done <= until and every version: Version {
     if done < version <= until { not journal.log.has(version) }
   }
 
-  claim journal.has_changes_until(changes, until, round, filter)
+  claim journal.has_changes_until(changes, until, round, filter, earlier)
 }

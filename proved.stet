@@ -43,7 +43,7 @@ fn Client.read(
   claim @is_known_to(numbers, filter)
   claim (result is not none) == numbers.journal.can_answer(old @cursor)
   claim if result is some(batch) {
-    numbers.journal.is_page_of(batch, numbers.journal.round_for(old @cursor), filter)
+    numbers.journal.is_page_of(batch, numbers.journal.round_for(old @cursor), filter, none)
       and @cursor == batch.cursor
   } else {
     @cursor == start
@@ -301,7 +301,7 @@ proof fn pages_only_show(
 ) {
   require journal.is_valid() and cursor.to <= journal.version and journal.can_answer(cursor)
   require only_shows(journal, key, filter, allowed)
-  require journal.is_page_of(batch, journal.round_for(cursor), filter)
+  require journal.is_page_of(batch, journal.round_for(cursor), filter, none)
 
   claim every change in batch.changes {
     if change.key() == key { is_allowed(change, allowed) }
@@ -345,12 +345,12 @@ spec fn is_in_step(
 // round has been read, and at the round's start until then. Once the latest write has been read,
 // the client has its value.
 spec fn holds(timeline: Timeline<Int, Int>, cursor: Cursor, filter: AnyOf, held: Int?) -> Bool {
-  seen = if timeline.began_at(cursor.to) <= cursor.at { cursor.to } else { cursor.from }
-  has_read_latest = timeline.written <= cursor.to and timeline.due_in(cursor) <= cursor.at
-  (held is not none) == timeline.is_in_view(seen, filter)
-    and if has_read_latest and timeline.current() is some(item) and held is some(value) {
-      value == item.value
-    }
+  (held is not none) == timeline.is_in_view(timeline.seen_by(cursor), filter)
+    and if timeline.is_read_by(cursor)
+        and timeline.current() is some(item)
+        and held is some(value) {
+          value == item.value
+        }
 }
 
 proof fn writes_keep_it_in_step(
@@ -378,7 +378,7 @@ proof fn pages_keep_it_in_step(
 ) {
   require journal.is_valid() and journal.can_answer(cursor)
   require is_in_step(journal, key, cursor, filter, held)
-  require journal.is_page_of(batch, journal.round_for(cursor), filter)
+  require journal.is_page_of(batch, journal.round_for(cursor), filter, none)
   require change == batch.changes.first_where(each => each.key() == key)
 
   claim is_truthful(change, held) and batch.changes.count(each => each.key() == key) <= 1
@@ -405,7 +405,7 @@ proof fn reading_keeps_it(
   require next.from == if next.at == round.to { round.to } else { round.from }
   require change
     == if round.at < timeline.due_in(round) <= next.at {
-      timeline.change_in(key, round, filter)
+      timeline.change_in(key, round, filter, none)
     } else {
       none
     }

@@ -3,7 +3,7 @@ part timeline_spec
 
 import bytes { Anywhere, Bytes }
 import ./same { Same }
-import ./view { Change, Cursor, Filter, Version }
+import ./view { Change, Cursor, Earlier, Filter, Version }
 
 pub data Item<Labels: Owned, V: Owned> { labels: Labels, value: V }
 
@@ -135,19 +135,40 @@ pub fn Timeline.due(self, round: Cursor) -> Version {
   }
 }
 
-// The net effect of a round in which this key was written.
+// Whether a client that has read as far as a cursor holds this key.
+fn Timeline.is_held<Labels, V, F: Filter of Labels>(self, cursor: Cursor, filter: F) -> Bool {
+  claim if @is_valid() { result == @is_in_view(@seen_by(cursor), filter) }
+
+  is_unread = @state_at(cursor.to) is some(state) and state.since > cursor.at
+  @visible_at(if is_unread { cursor.from } else { cursor.to }, filter) is not none
+}
+
+// Whether the latest write is one that a cursor hasn't read. If that came after `until`, a later
+// round will report it.
+fn Timeline.is_owed(self, cursor: Cursor, until: Version) -> Bool {
+  claim if @is_valid() { result == (@written <= until and not @is_read_by(cursor)) }
+
+  @written <= until and (@written > cursor.to or @due(cursor) > cursor.at)
+}
+
+// The net effect of a round in which this key is due.
 pub fn Timeline.net_change<Labels, V, K: Owned + Copy, F: Filter of Labels>(
   self,
   key: K,
   round: Cursor,
   filter: F,
+  earlier: Earlier<F>? = none,
 ) -> Change<K, V>? {
-  claim if @is_valid() { identical(result, @change_in(key, round, filter)) }
+  claim if @is_valid() { identical(result, @change_in(key, round, filter, earlier)) }
 
-  was_visible = @visible_at(round.from, filter) is not none
-  if @visible_at(round.to, filter) is some(item) {
-    if was_visible { :updated(key, item.value) } else { :added(key, item.value) }
-  } else {
-    if was_visible { :removed(key) } else { none }
+  was_held = match earlier {
+    some(before) => @is_held(before.cursor, before.filter)
+    none => @visible_at(round.from, filter) is not none
   }
+
+  item = @visible_at(round.to, filter) else return if was_held { :removed(key) } else { none }
+  if not was_held { return :added(key, item.value) }
+  if earlier is some(before) and not @is_owed(before.cursor, round.to) { return none }
+
+  :updated(key, item.value)
 }

@@ -1,4 +1,4 @@
-import ./helpers { Color, not_blue, only_red }
+import ./helpers { Color, Colors, not_blue, only_red }
 
 fn round(from: Version, to: Version) -> Cursor { Cursor { from, at: from, to } }
 
@@ -30,6 +30,33 @@ test "an item that was in the view at neither end isn't reported" {
 
 test "an item that's deleted and created again is one update" {
   expect eventful().net_change(7, round(2, 9), only_red) == :updated(7, "third")
+}
+
+fn left_at(filter: Colors, from: Version, at: Version, to: Version) -> Earlier<Colors> {
+  Earlier { filter, cursor: Cursor { from, at, to } }
+}
+
+test "a change of filter adds what wasn't held, and removes only what was" {
+  expect eventful().net_change(7, round(0, 5), not_blue, left_at(only_red, 5, 5, 5))
+    == :added(7, "second")
+  expect eventful().net_change(7, round(0, 5), only_red, left_at(not_blue, 5, 5, 5)) == :removed(7)
+  expect eventful().net_change(7, round(0, 5), only_red, left_at(not_blue, 0, 3, 5)) is none
+}
+
+test "a client that's between pages holds what it did before, until it has read the key" {
+  expect eventful().net_change(7, round(0, 9), not_blue, left_at(only_red, 3, 3, 5))
+    == :updated(7, "third")
+  expect eventful().net_change(7, round(0, 9), not_blue, left_at(only_red, 3, 4, 5))
+    == :added(7, "third")
+}
+
+test "a change of filter only updates an item whose latest write is unread, and in its round" {
+  for unread in [left_at(only_red, 8, 8, 8), left_at(only_red, 8, 8, 9)] {
+    expect eventful().net_change(7, round(0, 9), not_blue, unread) == :updated(7, "third")
+  }
+
+  expect eventful().net_change(7, round(0, 9), not_blue, left_at(only_red, 9, 9, 9)) is none
+  expect eventful().net_change(7, round(0, 8), not_blue, left_at(only_red, 8, 8, 8)) is none
 }
 
 test "a key is due when its last state in the round began, or else at its latest write" {

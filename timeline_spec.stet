@@ -47,16 +47,36 @@ pub spec fn Timeline.due_in(self, round: Cursor) -> Int {
   if @began_at(round.to) > round.from { @began_at(round.to) } else { @written }
 }
 
+// The version at which a client has seen this key. That's its round's end, once it has read the
+// key's last state in the round, and the round's start until then.
+pub spec fn Timeline.seen_by(self, cursor: Cursor) -> Int {
+  if @began_at(cursor.to) <= cursor.at { cursor.to } else { cursor.from }
+}
+
+// A client has read this key's latest write.
+pub spec fn Timeline.is_read_by(self, cursor: Cursor) -> Bool {
+  @written <= cursor.to and @due_in(cursor) <= cursor.at
+}
+
 pub spec fn Timeline.change_in<Labels, V, K: Owned + Copy, F: Filter of Labels>(
   self,
   key: K,
   round: Cursor,
   filter: F,
+  earlier: Earlier<F>?,
 ) -> Change<K, V>? {
-  match (@is_in_view(round.from, filter), @is_in_view(round.to, filter)) {
+  (was_held, is_stale) = match earlier {
+    some(before) => (
+      @is_in_view(@seen_by(before.cursor), before.filter),
+      @written <= round.to and not @is_read_by(before.cursor),
+    )
+    none => (@is_in_view(round.from, filter), true)
+  }
+
+  match (was_held, @is_in_view(round.to, filter)) {
     (false, false) => none
     (false, true) => :added(key, (try @item_at(round.to)).value)
-    (true, true) => :updated(key, (try @item_at(round.to)).value)
+    (true, true) => if is_stale { :updated(key, (try @item_at(round.to)).value) } else { none }
     (true, false) => :removed(key)
   }
 }

@@ -29,3 +29,10 @@ pub data Cursor { from: Version, at: Version, to: Version } where from <= at <= 
 
 // Where a client that holds nothing begins.
 pub const start = Cursor { from: 0, at: 0, to: 0 }
+
+// The filter that a client had before its filter changed, and how far it had read with it. That
+// says which items it holds.
+//
+// A change of filter takes one round. Like a first sync, it begins at version 0 and so passes over
+// every key, but it leaves out what the client already has, and removes what it no longer wants.
+pub data Earlier<F> { filter: F, cursor: Cursor }
