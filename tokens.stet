@@ -1,13 +1,14 @@
 // Turns cursors into tokens and back.
 //
 // A cursor only means something for one collection and one filter, and a forged one could read
-// deleted values out of the history. So a token is signed, together with its filter.
+// deleted values out of the history. So a token is signed, together with its filter. A named token
+// holds its filter, and is signed together with its name.
 part tokens_spec
 
 import bytes { Bytes }
 import codec
 import sha256
-import ./view { Cursor, Version }
+import ./view { Cursor, Earlier, Version }
 
 const secret_size = 32
 const signature_size = 16
@@ -18,6 +19,16 @@ data Epoch { first_version: Version, secret: List<u8> }
 pub type Signer { epochs: List<Epoch> }  // The oldest is first, and begins at version 0.
 
 pub Signer is Bytes
+
+// What a named token holds. Its filters are encoded, and `version` is as in a plain token.
+pub data Bookmark {
+  version: Version,
+  cursor: Cursor,
+  filter: List<u8>,
+  earlier: Earlier<List<u8>>? = none,  // It's only kept for the round that changes the filter.
+}
+
+pub Bookmark is Bytes
 
 pub fn Signer.new() -> Signer {
   claim result.is_valid()
@@ -67,10 +78,38 @@ pub fn Signer.check(self, token: Str, filter: [u8]) -> Cursor? {
   if from <= at <= to { Cursor { from, at, to } } else { none }
 }
 
-// A payload's encoding says where it ends, so no two pairs are joined into the same bytes.
-fn Signer.signature(self, version: Version, payload: [u8], filter: [u8]) -> List<u8> {
-  claim if @is_valid() { result == signature_of(@secret_at(version), payload, filter) }
+pub fn Signer.issue_named(self, bookmark: Bookmark, name: Str) -> Text {
+  claim if @is_valid() { @is_named_token(result, bookmark, name) }
+
+  payload = bytes.encode(bookmark)
+  codec.base64_url(concat([@signature(bookmark.version, payload, name), payload]))
+}
+
+// Returns none unless this signer issued the token under this name.
+pub fn Signer.check_named(self, token: Str, name: Str) -> Bookmark? {
+  claim every bookmark: Bookmark {
+    if @is_valid() and @is_named_token(token, bookmark, name) { result == bookmark }
+  }
+
+  claim if @is_valid() and result is some(bookmark) { @is_signed_for(token, bookmark, name) }
+
+  decoded = try codec.from_base64_exact(token, codec.base64_url_safe)
+  if decoded.size < signature_size { return none }
+
+  payload = decoded[signature_size..]
+  bookmark = try bytes.try_decode<Bookmark>(payload)
+  expected = @signature(bookmark.version, payload, name)
+  if sha256.constant_time_eq(decoded[..signature_size], expected) { bookmark } else { none }
+}
+
+// `subject` is a plain token's filter, or a named token's name. A payload's encoding says where it
+// ends, so no two pairs are joined into the same bytes. And a plain payload is a list while a named
+// one is a record, so neither kind of signature can pass for the other.
+fn Signer.signature(self, version: Version, payload: [u8], subject: [u8]) -> List<u8> {
+  claim if @is_valid() {
+    result == signature_of(@secret_at(version), payload, subject)
+  }
 
   epoch = @epochs[@epochs.partition_point(each => each.first_version <= version) - 1]
-  copy sha256.hmac_bytes(epoch.secret, concat([payload, filter]))[..signature_size]
+  copy sha256.hmac_bytes(epoch.secret, concat([payload, subject]))[..signature_size]
 }

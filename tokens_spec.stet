@@ -37,8 +37,8 @@ pub spec fn Signer.signs_with(self, secret: [u8], after: Int) -> Bool {
   }
 }
 
-spec fn signature_of(secret: [u8], payload: [u8], filter: [u8]) -> [u8] {
-  sha256.hmac_of(secret, payload + filter)[..16]
+spec fn signature_of(secret: [u8], payload: [u8], subject: [u8]) -> [u8] {
+  sha256.hmac_of(secret, payload + subject)[..16]
 }
 
 // This is the token for a cursor and a filter, when the collection is at `version`.
@@ -62,4 +62,19 @@ pub spec fn Signer.is_signed(self, token: Str, cursor: Cursor, filter: [u8]) -> 
       is some((version, from, at, to))
     and (from, at, to) == (cursor.from, cursor.at, cursor.to)
     and decoded[..16] == signature_of(@secret_at(version), decoded[16..], filter)
+}
+
+// This is the token for a bookmark and a name.
+pub spec fn Signer.is_named_token(self, token: [u8], bookmark: Bookmark, name: [u8]) -> Bool {
+  payload = bytes.written(bookmark)
+  codec.base64_decoded_strict(token, codec.base64_url_safe) is some(decoded)
+    and decoded == signature_of(@secret_at(bookmark.version), payload, name) + payload
+}
+
+// The token holds this bookmark, and is signed for this name by the secret of its version.
+pub spec fn Signer.is_signed_for(self, token: Str, bookmark: Bookmark, name: [u8]) -> Bool {
+  codec.from_base64_exact(token, codec.base64_url_safe) is some(decoded)
+    and decoded.size >= 16
+    and bytes.try_decode<Bookmark>(decoded[16..]) == bookmark
+    and decoded[..16] == signature_of(@secret_at(bookmark.version), decoded[16..], name)
 }
