@@ -1,0 +1,25 @@
+// Turns a filter into the bytes that a named token holds, and back.
+//
+// A client's earlier filter says what it holds, so it has to be read as exactly what it was, or not
+// at all.
+import bytes { Anywhere, Bytes }
+
+// Without its records' versions, an upgraded filter could have the same bytes as an old one.
+type Versioned<F> = distinct F
+
+Versioned<F: Bytes<Anywhere>> is Bytes<Anywhere> { is_saved = true }
+
+const skips_a_field<F: Bytes<Anywhere>>: Bool = bytes.layout<F, Anywhere>.skips_a_field()
+
+pub fn encode<F: Copy + Bytes<Anywhere>>(filter: F) -> List<u8> {
+  bytes.encode(Versioned<F>(filter))
+}
+
+// Returns none if the reader would run an upgrade, or fill in, drop or alter a field. Each of those
+// changes the bytes, except that a skipped field is never in them.
+pub fn decode<F: Copy + Bytes<Anywhere>>(written: [u8]) -> F? {
+  if skips_a_field<F> { return none }
+
+  filter = (try bytes.try_decode<Versioned<F>>(written)).value
+  if encode(filter) == written { filter } else { none }
+}
