@@ -2,16 +2,18 @@
 //
 // The server records its writes with `put` and `remove`. `changes_since` takes a client's token and
 // filter, and returns a page of net changes with a new token, or a demand to start over.
+// `changes_for` does the same for a named client, whose filter may change.
 
 pub module
 
 import bytes { Anywhere, Bytes }
 import json { Json }
 import sha256
+import ./filters
 import ./journal { Journal }
 import ./same
-import ./tokens { Signer }
-import ./view { Cursor }
+import ./tokens { Bookmark, Signer }
+import ./view { Cursor, Earlier }
 
 pub trait Filter = view.Filter
 pub trait Same = same.Same
@@ -27,7 +29,7 @@ pub data Page<K, V> {
 // Why a client has to drop all that it holds, and ask again with no token.
 pub type Reason =
   | too_old       // The history no longer reaches back to the token.
-  | unrecognized  // The token is damaged, for another filter or collection, or predates an upgrade.
+  | unrecognized  // The token is damaged, doesn't fit this request, or predates an upgrade.
 
 pub type Answer<K, V> = page(Page<K, V>) | start_over(Reason)
 
@@ -125,6 +127,44 @@ fn Collection.cursor_of(self, token: Str?, encoded_filter: [u8]) -> Cursor? {
   text = token else return view.start
   cursor = try @signer.check(text, encoded_filter)
   if cursor.to <= @journal.version { cursor } else { none }
+}
+
+// Like `changes_since`, but if the filter has changed, the pages take the client from what it holds
+// to the new view. `name` says who's asking, and a token is only good under the name that it was
+// issued to. A token from `changes_since` is good under any name, with its own filter.
+pub fn Collection.changes_for<K, V, F: Copy>(
+  self,
+  name: Str,
+  token: Str?,
+  filter: F,
+  page_size: PageSize,
+) -> Answer<K, V> {
+  bookmark = @bookmark_of(name, token, filter) else return :start_over(:unrecognized)
+  earlier = if bookmark.earlier is some(before) {
+    decoded = filters.decode<F>(before.filter) else return :start_over(:unrecognized)
+    some(Earlier { filter: decoded, cursor: before.cursor })
+  } else {
+    none
+  }
+
+  batch = @journal.read_page(bookmark.cursor, filter, page_size, earlier)
+    else return :start_over(:too_old)
+  :page(Page {
+    changes: batch.changes,
+    token: @signer.issue_named(bookmark.moved_to(batch.cursor, @journal.version), name),
+    has_more: batch.has_more,
+  })
+}
+
+// Where a named client stands with its current filter, or none if its token is unrecognized.
+fn Collection.bookmark_of<K, V, F: Copy>(self, name: Str, token: Str?, filter: F) -> Bookmark? {
+  encoded_filter = filters.encode(filter)
+  if @cursor_of(token, bytes.encode(filter)) is some(cursor) {
+    return Bookmark { version: @journal.version, cursor, filter: encoded_filter }
+  }
+
+  bookmark = try @signer.check_named(try token, name)
+  if bookmark.is_possible(@journal.version) { bookmark.with_filter(encoded_filter) } else { none }
 }
 
 // The bytes aren't a save that can be read as these types, or have changed since.

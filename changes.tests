@@ -2,6 +2,7 @@ import codec
 import sim
 import tasks
 import ./helpers { Color, Colors, apply_strictly, not_blue, only_red }
+import ./view { Version }
 
 type Fruit = Collection<Text, Int, Colors>
 
@@ -86,6 +87,26 @@ test "a signed token from beyond the latest write is refused" {
   ahead = each(4, Int.max_value())
   token = fruit.signer.issue(ahead, Cursor { from: 0, at: 0, to: ahead }, bytes.encode(only_red))
   expect fruit.changes_since(token, only_red, 10) == :start_over(:unrecognized)
+}
+
+test "a signed named token whose position is impossible is refused" {
+  fruit = stocked()
+  (cursor, earlier_end) = each<(Cursor, Version?)>(
+    (Cursor { from: 0, at: 0, to: 4 }, none),
+    (Cursor { from: 0, at: 1, to: 4 }, 3),
+    (Cursor { from: 0, at: 1, to: 2 }, 3),
+    (Cursor { from: 1, at: 1, to: 3 }, 3),
+    (Cursor { from: 0, at: 3, to: 3 }, 3),
+  )
+
+  earlier = earlier_end.map(to => Earlier {
+    filter: filters.encode(not_blue),
+    cursor: Cursor { from: 0, at: 0, to },
+  })
+
+  bookmark = Bookmark { version: 3, cursor, filter: filters.encode(only_red), earlier }
+  token = fruit.signer.issue_named(bookmark, "ann")
+  expect fruit.changes_for("ann", token, each(only_red, not_blue), 10) == :start_over(:unrecognized)
 }
 
 test "an answer can be sent as JSON" {

@@ -8,7 +8,7 @@ part tokens_spec
 import bytes { Bytes }
 import codec
 import sha256
-import ./view { Cursor, Earlier, Version }
+import ./view { Cursor, Earlier, Version, start }
 
 const secret_size = 32
 const signature_size = 16
@@ -29,6 +29,28 @@ pub data Bookmark {
 }
 
 pub Bookmark is Bytes
+
+// Only a forged token can be signed and yet fail this.
+pub fn Bookmark.is_possible(self, latest: Version) -> Bool {
+  before = @earlier else return @cursor.to <= latest
+  @cursor.from == 0 and @cursor.at < @cursor.to and before.cursor.to <= @cursor.to <= latest
+}
+
+// Begins a change of filter, if this is a new one. Returns none in the middle of another change,
+// since it would then take three filters to say what the client holds, and later any number.
+pub fn Bookmark.with_filter(take self, take filter: List<u8>) -> Bookmark? {
+  if filter == @filter { return self }
+  if @earlier is not none { return none }
+
+  earlier = Earlier { filter: @filter, cursor: @cursor }
+  Bookmark { version: @version, cursor: start, filter, earlier }
+}
+
+// The bookmark after a page.
+pub fn Bookmark.moved_to(take self, cursor: Cursor, version: Version) -> Bookmark {
+  is_finished = cursor.at == cursor.to
+  Bookmark { version, cursor, filter: @filter, earlier: if is_finished { none } else { @earlier } }
+}
 
 pub fn Signer.new() -> Signer {
   claim result.is_valid()
