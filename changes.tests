@@ -250,7 +250,7 @@ test "a save and a token from the first release still work" {
     == [:removed("apple"), :updated("cherry", 3)]
 }
 
-shared port Shop = Server { write, answer }
+shared port Shop = Server { write, answer, answer_for }
 
 type Server { fruit: Fruit, expected: Map<Text, Int> = Map() }
 
@@ -262,6 +262,16 @@ fn Server.write(edit self, key: Str, color: Color?, value: Int) {
 // Also returns the view that a client should hold after a last page.
 fn Server.answer(self, token: Str?) -> (Answer<Text, Int>, Map<Text, Int>) {
   (@fruit.changes_since(token, only_red, 2), @expected)
+}
+
+// Also returns the red items, which are all that the server can check a client against.
+fn Server.answer_for(
+  self,
+  name: Str,
+  token: Str?,
+  filter: Colors,
+) -> (Answer<Text, Int>, Map<Text, Int>) {
+  (@fruit.changes_for(name, token, filter, 2), @expected)
 }
 
 fn keep_writing() {
@@ -299,6 +309,41 @@ test "several tasks write and sync at the same time" with Shop = Server { fruit:
   simulate(only: [], () => {
     _ = tasks.map([true, true, false, false, false], is_writer => {
       if is_writer { keep_writing() } else { keep_syncing() }
+    })
+  })
+}
+
+// Each sync has the other filter from the last.
+fn keep_changing_filter(name: Str) {
+  var held = Map<Text, Int>(), token: Text? = none, syncs = 0
+  while syncs < 8 {
+    filter = if syncs % 2 == 0 { not_blue } else { only_red }
+    (answer, red) = Shop.answer_for(name, token, filter)
+    match answer {
+      :page(page) => {
+        apply_strictly(edit held, page.changes)
+        token = page.token
+        if not page.has_more {
+          expect red.all((key, value) => held.get(key) == value)
+          expect filter == not_blue or held == red
+          syncs += 1
+        }
+      }
+      :start_over(reason) => {
+        expect reason == :too_old
+        held.clear()
+        token = none
+      }
+    }
+
+    _ = tasks.sleep(Duration.from_ms(Sim.below(4)))
+  }
+}
+
+test "several tasks write and change filters at once" with Shop = Server { fruit: Fruit.new(4) } {
+  simulate(only: [], () => {
+    _ = tasks.map(["writer", "writer", "ann", "ann", "bo"], name => {
+      if name == "writer" { keep_writing() } else { keep_changing_filter(name) }
     })
   })
 }

@@ -100,3 +100,24 @@ pub fn Model.check_page(self, changes: [Change<Int, Int>], cursor: Cursor, filte
 
   for change in changes { expect expected.has(change) }
 }
+
+// Expects each change to be a step toward a filter's view at a version, with the value that it has
+// there. An update is only allowed for a key that would have been sent anyway.
+pub fn Model.check_change_of_filter(
+  self,
+  changes: [Change<Int, Int>],
+  version: Int,
+  filter: Colors,
+  sent_anyway: Set<Int>,
+) {
+  wanted = @view(version, filter)
+  for change in changes {
+    match change {
+      :added(key, value) | :updated(key, value) => {
+        expect wanted.has(key) and value == @last_value(key, version)
+        expect change is :added(_, _) or sent_anyway.has(key)
+      }
+      :removed(key) => expect not wanted.has(key)
+    }
+  }
+}

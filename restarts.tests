@@ -1,11 +1,12 @@
 // Compares the public Collection with the model, on drawn runs that mix writes, paging and restores
-// of new and old saves.
+// of new and old saves, and for named clients, changes of filter.
 import bytes
 import codec
 import random
 import ./changes { Collection, PageSize }
-import ./helpers { Colors, apply_strictly, not_blue, only_red }
+import ./helpers { Color, Colors, apply_strictly, not_blue, only_red }
 import ./model { Model }
+import ./tokens { Bookmark }
 import ./view { Cursor, Version, start }
 
 type Numbers = Collection<Int, Int, Colors>
@@ -128,5 +129,146 @@ test "clients agree with the model across restores of new and old saves" (seed: 
     expect server.numbers.size() == rows.size
     expect server.numbers.keys().sorted() == rows.keys().sorted()
     for key in 0..key_count { expect server.numbers.get(key) == rows.get(key)?.value }
+  }
+}
+
+// A change of filter whose pages a client is still reading.
+data Changing { left_at: Cursor, version: Int, sent_anyway: Set<Int> }
+
+data NamedClient {
+  name: Text,
+  filter: Colors = only_red,  // The one that its token was issued for.
+  held: Map<Int, Int> = Map(),
+  token: Text? = none,
+  authors: List<Int> = [],
+  changing: Changing? = none,
+}
+
+fn NamedClient.cursor(self) -> Cursor {
+  decoded = codec.from_base64(@token else return start) else panic("a token is base64")
+  bytes.try_decode<Bookmark>(decoded[16..])?.cursor else panic("a token holds a bookmark")
+}
+
+// The keys that it would be sent if it kept its filter.
+fn NamedClient.keys_due(self, server: Server) -> Set<Int> {
+  var keys = Set<Int>(), token = copy @token
+  while server.numbers.changes_for(@name, token, @filter, 10) is :page(page) {
+    keys.extend(page.changes.map(change => change.key()))
+    if not page.has_more { break }
+    token = page.token
+  }
+
+  keys
+}
+
+// Reads and applies one page, or starts over. Returns true if there's more to read.
+fn NamedClient.read(edit self, server: Server, filter: Colors, page_size: PageSize) -> Bool {
+  is_new = @token is not none and filter != @filter
+  is_refused =
+    server.authors.first_items(@authors.size) != @authors or (is_new and @changing is not none)
+  if is_new and not is_refused {
+    version = server.model.version()
+    @changing = Changing { left_at: @cursor(), version, sent_anyway: @keys_due(server) }
+  }
+
+  is_covered =
+    not is_refused and [@cursor(), @changing?.left_at else start].all(at => server.model.covers(at))
+  match server.numbers.changes_for(@name, @token, filter, page_size) {
+    :page(page) => {
+      expect is_covered and page.changes.size <= page_size
+      if @changing is some(changing) {
+        server.model.check_change_of_filter(
+          page.changes, changing.version, filter, changing.sent_anyway,
+        )
+      } else {
+        server.model.check_page(page.changes, @cursor(), filter)
+      }
+
+      apply_strictly(edit @held, page.changes)
+      if not page.has_more { expect @held == server.model.current_values(filter) }
+
+      @filter = filter
+      @token = page.token
+      @authors = server.authors
+      if @cursor().at == @changing?.version { @changing = none }
+      page.has_more
+    }
+    :start_over(reason) => {
+      expect not is_covered and reason == if is_refused { :unrecognized } else { :too_old }
+      self = NamedClient { name: @name, filter }
+      true
+    }
+  }
+}
+
+fn NamedClient.catch_up(edit self, server: Server, filter: Colors, page_size: PageSize) {
+  var pages = 1
+  while @read(server, filter, page_size) {
+    pages += 1
+    expect pages <= 2 * key_count
+  }
+}
+
+// It may be empty, and two of them may differ only in their order.
+fn draw_filter(edit rng: random.Rng) -> Colors {
+  var wanted = Color.all.filter(_ => rng.below(3) > 0)
+  rng.shuffle(edit wanted)
+  Colors { wanted }
+}
+
+test "named clients agree with the model as their filters change, across restores" (seed: u64) {
+  var rng = random.new(seed)
+  history_limit = history_limits[rng.below(5)]
+  var server = Server { numbers: Numbers.new(history_limit), model: Model { history_limit } }
+  var saves: List<Save> = [server.save()]
+  var clients = [NamedClient { name: "ann" }, NamedClient { name: "" }]
+  var absent: List<NamedClient> = [clients[0]]
+  for _ in 0..200 {
+    edit client = clients[rng.below(2)]
+    filter = if rng.below(3) == 0 { draw_filter(edit rng) } else { copy client.filter }
+    match rng.below(24) {
+      0..=9 => server.write(edit rng)
+      10 => saves.push(server.save())
+      11 => server.restart(server.save(), history_limits[rng.below(5)])
+      12 => server.restart(saves[saves.size - 1], history_limit)
+      13 => client.catch_up(server, filter, 1 + rng.below(3))
+      14..=16 => {
+        var returning = copy absent[rng.below(absent.size)]
+        returning.catch_up(server, if rng.below(2) == 0 { filter } else { returning.filter }, 1)
+      }
+      else => {
+        _ = client.read(server, filter, 1 + rng.below(2))
+        absent.push(client)
+        expect server.numbers.changes_for("bo", client.token else "", client.filter, 1)
+          == :start_over(:unrecognized)
+      }
+    }
+  }
+}
+
+test "a client that keeps its filter gets the same pages, whenever it moves over" (seed: u64) {
+  var rng = random.new(seed)
+  history_limit = history_limits[rng.below(5)]
+  var server = Server { numbers: Numbers.new(history_limit), model: Model { history_limit } }
+  var plain: Text? = none, named: Text? = none
+  for _ in 0..100 {
+    for _ in 0..rng.below(4) { server.write(edit rng) }
+    if rng.below(10) == 0 { named = plain }
+
+    page_size = 1 + rng.below(2)
+    answer = server.numbers.changes_for("ann", named, not_blue, page_size)
+    match server.numbers.changes_since(plain, not_blue, page_size) {
+      :page(expected) => {
+        :page(page) = answer else panic("only the named client has to start over")
+        expect page.changes == expected.changes and page.has_more == expected.has_more
+        plain = expected.token
+        named = page.token
+      }
+      refusal => {
+        expect answer == refusal
+        plain = none
+        named = none
+      }
+    }
   }
 }
