@@ -39,12 +39,24 @@ fn Server.write_at_random(edit self, count: Int) {
   }
 }
 
-type Client { filter: Owners, held: Map<Int, Int> = Map(), token: Text? = none }
+// One that has a name makes named requests.
+type Client {
+  filter: Owners,
+  name: Text? = none,
+  held: Map<Int, Int> = Map(),
+  token: Text? = none,
+  received: Int = 0,
+}
 
 fn Client.sync(edit self, edit server: Server, writes_per_page: Int) {
   loop {
-    :page(page) =
-      server.numbers.changes_since(@token, @filter, 500) else panic("it had to start over")
+    answer = match @name {
+      some(name) => server.numbers.changes_for(name, @token, @filter, 500)
+      none => server.numbers.changes_since(@token, @filter, 500)
+    }
+
+    :page(page) = answer else panic("it had to start over")
+    @received += page.changes.size
     for change in page.changes {
       is_truthful = match change {
         :added(key, value) => @held.put(key, value) is none
@@ -73,6 +85,16 @@ fn timed<E>(name: Str, work: fn() fails E) fails E {
   Console.print("{name}: {Clock.monotonic() - start}")
 }
 
+// With no writes, a change of filter sends just the difference between its two views.
+fn Client.change_filter(edit self, edit server: Server, step: Str, below: Int) {
+  @filter = Owners { below }
+  @received = 0
+  held_before = @held.size
+  timed(step, () => @sync(edit server, 0))
+  @check(server)
+  if @received != (@held.size - held_before).abs() { panic("it was sent what it already had") }
+}
+
 fn main() {
   var server = Server { numbers: Numbers.new(history_limit), rng: random.new(1) }
   var wide = Client { filter: Owners { below: owner_count } }
@@ -97,6 +119,16 @@ fn main() {
   timed("catch up on all", () => wide.sync(edit server, 0))
   wide.check(server)
   timed("100,000 idle polls", () => for _ in 0..100_000 { wide.sync(edit server, 0) })
+
+  var named = Client { filter: Owners { below: 0 }, name: "ann" }
+  named.change_filter(edit server, "named first sync of 2%", below: 20)
+  named.change_filter(edit server, "change from 2% to 2.1%", below: 21)
+  named.change_filter(edit server, "change from 2.1% to all", below: owner_count)
+  named.change_filter(edit server, "change from all to 99.9%", below: owner_count - 1)
+  timed("100,000 idle named polls", () => for _ in 0..100_000 { named.sync(edit server, 0) })
+  named.filter = narrow.filter
+  timed("change from 99.9% to 0.1%, amid writes", () => named.sync(edit server, 100))
+  named.check(server)
 
   // One key fills the whole history, which is the worst case for its timeline.
   timed("relabel one key 1,000,000 times", () => for n in 0..1_000_000 { server.put(0, n % 2, n) })
