@@ -139,14 +139,43 @@ pub fn Collection.changes_for<K, V, F: Copy>(
   filter: F,
   page_size: PageSize,
 ) -> Answer<K, V> {
-  bookmark = @bookmark_of(name, token, filter) else return :start_over(:unrecognized)
-  earlier = if bookmark.earlier is some(before) {
-    decoded = filters.decode<F>(before.filter) else return :start_over(:unrecognized)
-    some(Earlier { filter: decoded, cursor: before.cursor })
-  } else {
-    none
+  claim if token is none { result is :page(_) }
+  claim if result is :page(page) { page.changes.size <= page_size }
+
+  // Any other token gets no answer but this one, not even that it's too old.
+  claim if @is_valid() and token is some(text) and result is not :start_over(:unrecognized) {
+    (any position: Cursor { @signer.is_signed(text, position, bytes.written(filter)) })
+      or any held: Bookmark { @signer.is_signed_for(text, held, name) }
   }
 
+  claim if @bookmark_of(name, token, filter) is some(position)
+      and filters.decode_earlier<F>(position.earlier) is some(before) {
+    if @journal.can_answer(position.cursor)
+        and @journal.can_answer(before?.cursor else view.start) {
+      result is :page(_)
+    } else {
+      result is :start_over(:too_old)
+    }
+  } else {
+    result is :start_over(:unrecognized)
+  }
+
+  // A page is the journal's, and its token holds the journal's next cursor.
+  claim if @is_valid() and result is :page(page) {
+    @bookmark_of(name, token, filter) is some(position)
+      and filters.decode_earlier<F>(position.earlier) is some(before)
+      and @journal.read_page(position.cursor, filter, page_size, before) is some(expected)
+      and identical(page.changes, expected.changes)
+      and page.has_more == expected.has_more
+      and @signer.is_named_token(
+        page.token,
+        position.moved_to(expected.cursor, @journal.version),
+        name,
+      )
+  }
+
+  bookmark = @bookmark_of(name, token, filter) else return :start_over(:unrecognized)
+  earlier = filters.decode_earlier<F>(bookmark.earlier) else return :start_over(:unrecognized)
   batch = @journal.read_page(bookmark.cursor, filter, page_size, earlier)
     else return :start_over(:too_old)
   :page(Page {
@@ -157,7 +186,12 @@ pub fn Collection.changes_for<K, V, F: Copy>(
 }
 
 // Where a named client stands with its current filter, or none if its token is unrecognized.
-fn Collection.bookmark_of<K, V, F: Copy>(self, name: Str, token: Str?, filter: F) -> Bookmark? {
+internal fn Collection.bookmark_of<K, V, F: Copy>(
+  self,
+  name: Str,
+  token: Str?,
+  filter: F,
+) -> Bookmark? {
   encoded_filter = filters.encode(filter)
   if @cursor_of(token, bytes.encode(filter)) is some(cursor) {
     return Bookmark { version: @journal.version, cursor, filter: encoded_filter }

@@ -3,6 +3,7 @@
 // A client's earlier filter says what it holds, so it has to be read as exactly what it was, or not
 // at all.
 import bytes { Anywhere, Bytes }
+import ./view { Earlier }
 
 // Without its records' versions, an upgraded filter could have the same bytes as an old one.
 type Versioned<F> = distinct F
@@ -10,6 +11,11 @@ type Versioned<F> = distinct F
 Versioned<F: Bytes<Anywhere>> is Bytes<Anywhere> { is_saved = true }
 
 const skips_a_field<F: Bytes<Anywhere>>: Bool = bytes.layout<F, Anywhere>.skips_a_field()
+
+// These are the bytes that a named token holds for a filter.
+pub spec fn spells<F: Copy + Bytes<Anywhere>>(written: [u8], filter: F) -> Bool {
+  bytes.spells(written, Versioned<F>(filter))
+}
 
 pub fn encode<F: Copy + Bytes<Anywhere>>(filter: F) -> List<u8> {
   bytes.encode(Versioned<F>(filter))
@@ -22,4 +28,13 @@ pub fn decode<F: Copy + Bytes<Anywhere>>(written: [u8]) -> F? {
 
   filter = (try bytes.try_decode<Versioned<F>>(written)).value
   if encode(filter) == written { filter } else { none }
+}
+
+// Returns none if there's an earlier filter and it can't be read, and `some(none)` if there's none.
+pub fn decode_earlier<F: Copy + Bytes<Anywhere>>(written: Earlier<List<u8>>?) -> Earlier<F>?? {
+  if written is some(before) {
+    some(some(Earlier { filter: try decode<F>(before.filter), cursor: before.cursor }))
+  } else {
+    some(none)
+  }
 }

@@ -1,16 +1,21 @@
 // Proves the package's promise, for any run of writes, page reads and restarts. This file isn't a
 // public module, so users can't import it.
+part proved_named
+
 import bytes { Bytes }
 import ./changes { Collection }
+import ./filters
 import ./journal { Batch, Journal, PageSize }
 import ./timeline { Item, Timeline }
-import ./view { Change, Cursor, Filter, Version, start }
+import ./tokens { Bookmark }
+import ./view { Change, Cursor, Earlier, Filter, Version, start }
 
 type Numbers = Collection<Int, Int, AnyOf>
 type NumberJournal = Journal<Int, Int, Int>
 
-// Any set of labels, and so in effect any filter.
-pub data AnyOf is Bytes { wanted: Set<Int> }
+// Any set of labels, and so in effect any filter. It's a List because a Set that has been read back
+// from a token isn't known to be identical.
+pub data AnyOf is Bytes { wanted: List<Int> }
 
 pub AnyOf is Filter {
   fn matches(self, labels: Int) -> Bool { @wanted.has(labels) }

@@ -88,11 +88,23 @@ pub fn Signer.check(self, token: Str, filter: [u8]) -> Cursor? {
 
   claim if @is_valid() and result is some(cursor) { @is_signed(token, cursor, filter) }
 
+  // A named token never passes for a plain one.
+  claim every bookmark: Bookmark {
+    every name: List<u8> {
+      if @is_named_token(token, bookmark, name) { result is none }
+    }
+  }
+
   decoded = try codec.from_base64_exact(token, codec.base64_url_safe)
   if decoded.size < signature_size { return none }
 
   payload = decoded[signature_size..]
   (version, from, at, to) = try bytes.try_decode<(Version, Version, Version, Version)>(payload)
+
+  // A bookmark's first byte says that it's a record of four fields, and this is a list.
+  prove payload.first() != 0x84
+  prove every bookmark: Bookmark { bytes.written(bookmark).first() == 0x84 }
+
   expected = @signature(version, payload, filter)
   if not sha256.constant_time_eq(decoded[..signature_size], expected) { return none }
 
