@@ -17,6 +17,20 @@ spec fn Progress.is_covered_by(self, journal: NumberJournal) -> Bool {
   journal.can_answer(@cursor) and if @earlier is some(before) { journal.can_answer(before.cursor) }
 }
 
+// The batch is the journal's next page, and `next` is where it leaves the client.
+spec fn Progress.leads_to(
+  self,
+  next: Progress,
+  batch: Batch<Int, Int>,
+  journal: NumberJournal,
+) -> Bool {
+  @cursor.to <= journal.version
+    and journal.is_page_of(batch, journal.round_for(@cursor), @filter, @earlier)
+    and next.cursor == batch.cursor
+    and next.filter == @filter
+    and next.earlier == if batch.cursor.at < batch.cursor.to { @earlier } else { none }
+}
+
 // A client sends only its token. The other two fields tell the proofs what that holds.
 data Named { token: Text, bookmark: Bookmark, progress: Progress }
 
@@ -84,18 +98,7 @@ fn read_named(
     == (progress_with(client, filter) is some(progress) and progress.is_covered_by(numbers.journal))
   claim if result is some((_, next)) { next.is_known_to(numbers, name) }
   claim if result is some((batch, next)) and progress_with(client, filter) is some(progress) {
-    numbers.journal.is_page_of(
-      batch,
-      numbers.journal.round_for(progress.cursor),
-      filter,
-      progress.earlier,
-    )
-      and next.progress.cursor == batch.cursor
-      and identical(next.progress.filter, filter)
-      and identical(
-        next.progress.earlier,
-        if batch.cursor.at < batch.cursor.to { progress.earlier } else { none },
-      )
+    progress.leads_to(next.progress, batch, numbers.journal)
   }
 
   found = find_bookmark(numbers, name, client, filter)
@@ -134,4 +137,180 @@ pub fn any_named_token_is_answered(
   claim terminates
 
   _ = numbers.changes_for(name, token, filter, page_size)
+}
+
+// Each read may have any filter.
+pub type NamedStep = put(Int, Item<Int, Int>) | remove(Int) | restart(Size) | read(AnyOf, PageSize)
+
+// Takes the steps with a collection, a plain map and a named client, and watches one key. Returns
+// false if the client is told something untrue about it, or after a last page holds anything but
+// what the plain map and its latest filter say.
+pub fn named_client_is_always_right(
+  history_limit: Size,
+  name: Str,
+  steps: [NamedStep],
+  key: Int,
+) -> Bool {
+  claim result
+
+  var numbers = Numbers.new(history_limit), plain = Map<Int, Item<Int, Int>>()
+  var client: Named? = none, held: Int? = none
+  for step in steps {
+    invariant numbers.is_valid() and numbers.journal.get(key) == plain.get(key)
+    invariant if client is some(named) { named.is_known_to(numbers, name) } else { held is none }
+    invariant if client is some(named) { named.progress.is_in_step(numbers.journal, key, held) }
+
+    spec before = numbers.journal
+    match step {
+      :put(written, item) => {
+        numbers.put(written, item.labels, item.value)
+        plain[written] = item
+        proof writes_keep_named_in_step(numbers.journal, before, key, client, held)
+      }
+      :remove(written) => {
+        numbers.remove(written)
+        plain.swap_remove(written)
+        proof writes_keep_named_in_step(numbers.journal, before, key, client, held)
+      }
+      :restart(limit) => {
+        numbers = numbers.restarted(limit)
+        proof writes_keep_named_in_step(numbers.journal, before, key, client, held)
+      }
+      :read(filter, page_size) => {
+        if read_named(numbers, name, client, filter, page_size) is some((batch, next)) {
+          change = batch.changes.first_where(each => each.key() == key)
+          proof pages_keep_named_in_step(
+            numbers.journal, key, client, filter, held, batch, next.progress, change,
+          )
+          if batch.changes.count(each => each.key() == key) > 1 or not is_truthful(change, held) {
+            return false
+          }
+
+          client = next
+          held = applied(change, held)
+          if not batch.has_more and held != visible_value(plain.get(key), filter) { return false }
+        } else {
+          client = none
+          held = none
+        }
+      }
+    }
+  }
+
+  true
+}
+
+// While a filter changes, a key is as the earlier one left it, until the round has passed it.
+spec fn Progress.holds(self, timeline: Timeline<Int, Int>, held: Int?) -> Bool {
+  if @earlier is some(before) and timeline.began_at(@cursor.to) > @cursor.at {
+    holds(timeline, before.cursor, before.filter, held)
+  } else {
+    holds(timeline, @cursor, @filter, held)
+  }
+}
+
+spec fn is_orderly(cursor: Cursor) -> Bool { cursor.at < cursor.to or cursor.from == cursor.to }
+
+spec fn Progress.is_in_step(self, journal: NumberJournal, key: Int, held: Int?) -> Bool {
+  @cursor.to <= journal.version
+    and is_orderly(@cursor)
+    and (if @earlier is some(before) {
+      @cursor.from == 0
+        and @cursor.at < @cursor.to
+        and before.cursor.to <= @cursor.to
+        and is_orderly(before.cursor)
+    })
+    and if @is_covered_by(journal) { @holds(journal.timeline(key), held) }
+}
+
+proof fn writes_keep_named_in_step(
+  journal: NumberJournal,
+  before: NumberJournal,
+  key: Int,
+  client: Named?,
+  held: Int?,
+) {
+  require journal.is_valid() and before.is_valid() and journal.continues(before)
+  require if client is some(named) { named.progress.is_in_step(before, key, held) }
+
+  claim if client is some(named) { named.progress.is_in_step(journal, key, held) }
+}
+
+proof fn pages_keep_named_in_step(
+  journal: NumberJournal,
+  key: Int,
+  client: Named?,
+  filter: AnyOf,
+  held: Int?,
+  batch: Batch<Int, Int>,
+  next: Progress,
+  change: Change<Int, Int>?,
+) {
+  require journal.is_valid()
+  require if client is some(named) {
+    named.progress.is_in_step(journal, key, held)
+  } else {
+    held is none
+  }
+
+  require progress_with(client, filter) is some(progress)
+    and progress.is_covered_by(journal)
+    and progress.leads_to(next, batch, journal)
+  require change == batch.changes.first_where(each => each.key() == key)
+
+  claim is_truthful(change, held) and batch.changes.count(each => each.key() == key) <= 1
+  claim next.is_in_step(journal, key, applied(change, held))
+  claim batch.has_more or applied(change, held) == visible_value(journal.get(key), filter)
+
+  if progress_with(client, filter) is some(progress) {
+    if progress.earlier is some(before) {
+      round = journal.round_for(progress.cursor)
+      changing_keeps_it(
+        journal.timeline(key),
+        key,
+        Progress { ..progress, cursor: round },
+        before,
+        next,
+        held,
+        change,
+      )
+    } else {
+      pages_keep_it_in_step(journal, key, progress.cursor, filter, held, batch, change)
+    }
+  }
+}
+
+proof fn changing_keeps_it(
+  timeline: Timeline<Int, Int>,
+  key: Int,
+  progress: Progress,
+  before: Earlier<AnyOf>,
+  next: Progress,
+  held: Int?,
+  change: Change<Int, Int>?,
+) {
+  spec round = progress.cursor
+
+  require timeline.is_valid() and progress.earlier == before and progress.holds(timeline, held)
+  require round.from == 0 and before.cursor.to <= round.to
+  require next.cursor.to == round.to
+    and next.cursor.at >= round.at
+    and next.filter == progress.filter
+  require if next.cursor.at == round.to {
+    next.cursor.from == round.to and next.earlier is none
+  } else {
+    next.cursor.from == 0 and next.earlier == before
+  }
+
+  require change
+    == if round.at < timeline.due_in(round) <= next.cursor.at {
+      timeline.change_in(key, round, progress.filter, before)
+    } else {
+      none
+    }
+
+  claim is_truthful(change, held) and next.holds(timeline, applied(change, held))
+  claim if timeline.written <= next.cursor.at and next.cursor.at == round.to {
+    applied(change, held) == visible_value(timeline.current(), progress.filter)
+  }
 }
