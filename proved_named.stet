@@ -314,3 +314,101 @@ proof fn changing_keeps_it(
     applied(change, held) == visible_value(timeline.current(), progress.filter)
   }
 }
+
+// Takes the same steps, and returns false if a page has a value that the key never had while it
+// matched the filter of that request.
+pub fn named_client_only_sees_its_view(
+  history_limit: Size,
+  name: Str,
+  steps: [NamedStep],
+  key: Int,
+) -> Bool {
+  claim result
+
+  var numbers = Numbers.new(history_limit), client: Named? = none, past = List<Item<Int, Int>>()
+  for step in steps {
+    invariant numbers.is_valid() and if client is some(named) { named.is_known_to(numbers, name) }
+    invariant only_has(numbers.journal, key, past)
+
+    spec before = numbers.journal
+    spec past_before = past
+    match step {
+      :put(written, item) => {
+        numbers.put(written, item.labels, item.value)
+        if written == key { past.push(item) }
+      }
+      :remove(written) => numbers.remove(written)
+      :restart(limit) => numbers = numbers.restarted(limit)
+      :read(filter, page_size) => {
+        answer = read_named(numbers, name, client, filter, page_size)
+        if answer is some((batch, next)) {
+          proof if progress_with(client, filter) is some(progress) {
+            pages_only_have(numbers.journal, key, progress, past, batch, next.progress)
+          }
+
+          if batch.changes.any(
+            change => change.key() == key and not is_from(change, past, filter)
+          ) {
+            return false
+          }
+        }
+
+        client = answer?.1
+      }
+    }
+
+    proof writes_only_add(numbers.journal, before, key, past, past_before)
+  }
+
+  true
+}
+
+fn is_from(change: Change<Int, Int>, past: [Item<Int, Int>], filter: AnyOf) -> Bool {
+  match change {
+    :added(_, value) | :updated(_, value) =>
+      past.any(item => item.value == value and filter.wanted.has(item.labels))
+    :removed(_) => true  // The proof above shows that the client holds the key.
+  }
+}
+
+// In every view that can still be worked out, the key has one of these items, or none.
+spec fn only_has(journal: NumberJournal, key: Int, past: [Item<Int, Int>]) -> Bool {
+  every version: Int {
+    if journal.horizon <= version <= journal.version
+        and journal.timeline(key).item_at(version) is some(item) {
+      past.has(item)
+    }
+  }
+}
+
+proof fn writes_only_add(
+  journal: NumberJournal,
+  before: NumberJournal,
+  key: Int,
+  past: [Item<Int, Int>],
+  past_before: [Item<Int, Int>],
+) {
+  require journal.is_valid() and journal.continues(before) and only_has(before, key, past_before)
+  require every item in past_before { past.has(item) }
+  require if journal.get(key) is some(item) { past.has(item) }
+
+  claim only_has(journal, key, past)
+
+  prove identical(journal.timeline(key).item_at(journal.version), journal.get(key))
+}
+
+proof fn pages_only_have(
+  journal: NumberJournal,
+  key: Int,
+  progress: Progress,
+  past: [Item<Int, Int>],
+  batch: Batch<Int, Int>,
+  next: Progress,
+) {
+  require journal.is_valid() and only_has(journal, key, past) and past.size <= 1 << 48
+  require progress.is_covered_by(journal) and progress.leads_to(next, batch, journal)
+
+  claim every change in batch.changes {
+    if change.key() == key { is_from(change, past, progress.filter) }
+  }
+}
