@@ -1,5 +1,6 @@
 // Named requests, from clients whose filter is a list of projects.
 import bytes { Bytes }
+import codec
 import ./changes { Answer, Change, Collection, Filter, Page, PageSize }
 import ./helpers { apply_strictly }
 
@@ -186,6 +187,41 @@ test "a named token is refused after an upgrade of the values, or a new field in
     == :start_over(:unrecognized)
 }
 
+// Its plain bytes are the same as those of Projects.
+data AllBut { wanted: List<Text> }
+
+AllBut is Bytes {
+  version = 2
+  fn upgrade(take old: Projects) -> AllBut {
+    AllBut { wanted: projects("ABC").wanted.filter(project => not old.wanted.has(project)) }
+  }
+}
+
+AllBut is Filter {
+  fn matches(self, labels: Text) -> Bool { not @wanted.has(labels) }
+}
+
+test "a named token is refused after an upgrade of the filter, even one that keeps its fields" {
+  items = four_items()
+  upgraded = Collection<Int, Int, AllBut>.restore(items.save(), 10)
+  filter = AllBut { wanted: projects(each("A", "BC")).wanted }
+  expect upgraded.changes_for("ann", synced(items, "A").token, filter, 10)
+    == :start_over(:unrecognized)
+}
+
+data Borrowed is Bytes { project: Str }
+
+Borrowed is Filter {
+  fn matches(self, labels: Text) -> Bool { labels == @project }
+}
+
+test "a filter that borrows its text can change too" {
+  items = Collection<Int, Int, Borrowed>.restore(four_items().save(), 10)
+  token = page_in(items.changes_for("ann", none, Borrowed { project: "A" }, 10)).token
+  expect page_in(items.changes_for("ann", token, Borrowed { project: "C" }, 10)).changes
+    == [:removed(1), :added(4, 40)]
+}
+
 data Indexed { wanted: List<Text>, index: Set<Text> = Set() }
 
 Indexed is Bytes { skip index }
@@ -201,4 +237,17 @@ test "a filter that skips a field keeps its token only until it changes" {
   token = page_in(items.changes_for("ann", none, indexed("A"), 10)).token
   expect page_in(items.changes_for("ann", token, indexed("A"), 10)).changes == []
   expect items.changes_for("ann", token, indexed("B"), 10) == :start_over(:unrecognized)
+}
+
+// Clients keep tokens for months, so later releases have to read this one. It's from between the
+// pages of a change from A to B.
+test "a named token from the release that added them still works" {
+  saved = "Y2hhbmdlcyAygQd+oQJtD9iQWCD+3YnOB5381K6PZc09MX070nOdlX5ZGNS824rIHYinaACHU04AbiaRkpquy+"
+    + "bo/PpkAYL/CS09AaECqxzerAGClJFQqQpBQQKC/wktPQKhAqsc3qwCgpSRUKkUQUJkAQECAgoAQAICteT1bjP6"
+    + "4KaVEpgx6hIGxtt5A3c1Mz0p0YG38JEa1nM="
+  token =
+    "lSbcWtPlnnjmyO--ARiJPITqoJavOdHm6IKWrznRRoENcmFBQYNhCrgVrUICAgJGgQ1yYUFCg2EKuBWtQgIAAQ" + "I"
+  items = Items.restore(codec.from_base64(saved) else panic("it's base64"), 10)
+  expect Client { token }.ask(items, "B")
+    is :page(Page { changes: [:added(2, 20)], has_more: false, .. })
 }
