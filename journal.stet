@@ -192,6 +192,8 @@ fn Journal.trim_history(edit self) {
     spec forgotten = old @history.size - @history.size
 
     invariant @remembered() == (old self).remembered()[forgotten..]
+
+    // The horizon is at the last removal that's been forgotten.
     invariant @horizon
       == if forgotten == 0 { old @horizon } else { (old self).remembered()[forgotten - 1] }
 

@@ -125,6 +125,7 @@ pub fn client_only_sees_its_view(
 
   var numbers = Numbers.new(history_limit), client = Client {}, allowed = Set<Int>()
   for step in steps {
+    // The client's token is still good, and no view has a value that isn't allowed.
     invariant numbers.is_valid() and client.is_known_to(numbers, filter)
     invariant only_shows(numbers.journal, key, filter, allowed)
 

@@ -158,6 +158,8 @@ pub fn named_client_is_always_right(
   for step in steps {
     invariant numbers.is_valid() and numbers.journal.get(key) == plain.get(key)
     invariant if client is some(named) { named.is_known_to(numbers, name) } else { held is none }
+
+    // What the client holds follows from its token. No write or page changes that.
     invariant if client is some(named) { named.progress.is_in_step(numbers.journal, key, held) }
 
     spec before = numbers.journal
@@ -165,17 +167,12 @@ pub fn named_client_is_always_right(
       :put(written, item) => {
         numbers.put(written, item.labels, item.value)
         plain[written] = item
-        proof writes_keep_named_in_step(numbers.journal, before, key, client, held)
       }
       :remove(written) => {
         numbers.remove(written)
         plain.swap_remove(written)
-        proof writes_keep_named_in_step(numbers.journal, before, key, client, held)
       }
-      :restart(limit) => {
-        numbers = numbers.restarted(limit)
-        proof writes_keep_named_in_step(numbers.journal, before, key, client, held)
-      }
+      :restart(limit) => numbers = numbers.restarted(limit)
       :read(filter, page_size) => {
         if read_named(numbers, name, client, filter, page_size) is some((batch, next)) {
           change = batch.changes.first_where(each => each.key() == key)
@@ -194,6 +191,11 @@ pub fn named_client_is_always_right(
           held = none
         }
       }
+    }
+
+    // A write or a restart leaves the views that the token refers to as they were.
+    proof if step is not :read(_, _) {
+      writes_keep_named_in_step(numbers.journal, before, key, client, held)
     }
   }
 
@@ -327,6 +329,7 @@ pub fn named_client_only_sees_its_view(
 
   var numbers = Numbers.new(history_limit), client: Named? = none, past = List<Item<Int, Int>>()
   for step in steps {
+    // The client's token is still good, and no view has an item that wasn't put.
     invariant numbers.is_valid() and if client is some(named) { named.is_known_to(numbers, name) }
     invariant only_has(numbers.journal, key, past)
 
