@@ -13,7 +13,7 @@ import ./filters
 import ./journal { Journal }
 import ./same
 import ./tokens { Bookmark, Signer }
-import ./view { Cursor, Earlier }
+import ./view { Cursor }
 
 pub trait Filter = view.Filter
 pub trait Same = same.Same
@@ -142,7 +142,7 @@ pub fn Collection.changes_for<K, V, F: Copy>(
   claim if token is none { result is :page(_) }
   claim if result is :page(page) { page.changes.size <= page_size }
 
-  // Any other token gets no answer but this one, not even that it's too old.
+  // Someone else's named token tells its holder nothing, not even that it's too old.
   claim if @is_valid() and token is some(text) and result is not :start_over(:unrecognized) {
     (any position: Cursor { @signer.is_signed(text, position, bytes.written(filter)) })
       or any held: Bookmark { @signer.is_signed_for(text, held, name) }

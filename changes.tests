@@ -2,7 +2,7 @@ import codec
 import sim
 import tasks
 import ./helpers { Color, Colors, apply_strictly, not_blue, only_red }
-import ./view { Version }
+import ./view { Earlier, Version }
 
 type Fruit = Collection<Text, Int, Colors>
 
