@@ -126,7 +126,7 @@ pub fn Collection.changes_since(self, token: Str?, filter: F, page_size: PageSiz
 fn Collection.cursor_of(self, token: Str?, encoded_filter: [u8]) -> Cursor? {
   text = token else return view.start
   cursor = try @signer.check(text, encoded_filter)
-  if cursor.to <= @journal.version { cursor } else { none }
+  if cursor.latest() <= @journal.version { cursor } else { none }
 }
 
 // Like `changes_since`, but if the filter has changed, the pages take the client from what it holds

@@ -89,6 +89,17 @@ test "a signed token from beyond the latest write is refused" {
   expect fruit.changes_since(token, only_red, 10) == :start_over(:unrecognized)
 }
 
+test "a signed token that has seen an erasure beyond the latest write is refused" {
+  fruit = stocked()
+  cursor = each(Cursor { ..view.start, from_erased: 4 }, Cursor { ..view.start, to_erased: 4 })
+  plain = fruit.signer.issue(3, cursor, bytes.encode(only_red))
+  expect fruit.changes_since(plain, only_red, 10) == :start_over(:unrecognized)
+
+  bookmark = Bookmark { version: 3, cursor, filter: filters.encode(only_red) }
+  named = fruit.signer.issue_named(bookmark, "ann")
+  expect fruit.changes_for("ann", named, each(only_red, not_blue), 10) == :start_over(:unrecognized)
+}
+
 test "a signed named token whose position is impossible is refused" {
   fruit = stocked()
   (cursor, earlier_end) = each<(Cursor, Version?)>(

@@ -347,11 +347,10 @@ spec fn is_in_step(
     and if journal.can_answer(cursor) { holds(journal.timeline(key), cursor, filter, held) }
 }
 
-// The client has the key if it's in the view at the round's end, once the key's last state in the
-// round has been read, and at the round's start until then. Once the latest write has been read,
-// the client has its value.
+// The client has the key if its cursor says so. Once the latest write has been read, the client has
+// its value.
 spec fn holds(timeline: Timeline<Int, Int>, cursor: Cursor, filter: AnyOf, held: Int?) -> Bool {
-  (held is not none) == timeline.is_in_view(timeline.seen_by(cursor), filter)
+  (held is not none) == timeline.is_held_by(cursor, filter)
     and if timeline.is_read_by(cursor)
         and timeline.current() is some(item)
         and held is some(value) {

@@ -7,9 +7,24 @@ import ./view { Change, Cursor, Earlier, Filter, Version }
 
 pub data Item<Labels: Owned, V: Owned> { labels: Labels, value: V }
 
+// What's left of an item once its value has been erased, which is enough to tell who holds it.
+pub data Erased<Labels: Owned> { labels: Labels, version: Version }
+
 // A stretch of versions in which a key kept the same labels, or was deleted. Edits overwrite the
-// value, so a state that has ended holds the last one that it had.
-pub data State<Labels: Owned, V: Owned> { since: Version, item: Item<Labels, V>? }
+// value, so a state that has ended holds the last one that it had, until that's erased.
+pub data State<Labels: Owned, V: Owned> {
+  since: Version,
+  item: Item<Labels, V>?,
+  erased: Box<Erased<Labels>>? = none,  // It takes the item's place. Few states ever have one.
+}
+
+// Even an empty field would change the bytes of an older save, and so end its tokens.
+pub State<Labels: Bytes<Anywhere>, V: Bytes<Anywhere>> is Bytes<Anywhere> { skip erased }
+
+// A deletion has none.
+fn State.labels(self) -> read Labels? {
+  if @item is some(item) { item.labels } else { (try @erased).labels }
+}
 
 pub type Timeline<Labels: Owned + Copy + Same, V: Owned + Copy> {
   pub readonly states: Deque<State<Labels, V>>,  // The oldest is first.
@@ -59,6 +74,19 @@ pub fn Timeline.overwrite(edit self, version: Version, take value: V) {
   @written = version
 }
 
+pub fn Timeline.has_values(self) -> Bool { @states.any(state => state.item is not none) }
+
+// Drops every value of a key that has just been deleted. That write is the erasure's version.
+pub fn Timeline.erase_values(edit self) {
+  require @current() is none
+
+  for i in 0..@states.size {
+    edit state = @states[i]
+    item = state.item.take() else continue
+    state.erased = Box.of(Erased { labels: item.labels, version: @written })
+  }
+}
+
 // Drops the oldest state if no view from `horizon` on needs it, and returns when it began. A
 // deletion isn't needed once there's no state before it.
 pub fn Timeline.forget_oldest(edit self, horizon: Version) -> Version? {
@@ -75,7 +103,7 @@ pub fn Timeline.forget_oldest(edit self, horizon: Version) -> Version? {
 
   oldest = try @states.first()
   since = oldest.since
-  needed_until = if oldest.item is none { since } else { (try @states.get(1)).since }
+  needed_until = if oldest.labels() is none { since } else { (try @states.get(1)).since }
   if needed_until > horizon { return none }
 
   @peak = max(@peak, @states.size)
@@ -110,7 +138,20 @@ fn Timeline.state_at(self, version: Version) -> read State<Labels, V>? {
   @states.get(@states_until(version) - 1)
 }
 
-// The key's item at a version, if it matched the filter then.
+// Whether the key matched the filter at a version, and that item hadn't been erased by `erased`.
+fn Timeline.was_visible<Labels, V, F: Filter of Labels>(
+  self,
+  version: Version,
+  erased: Version,
+  filter: F,
+) -> Bool {
+  state = @state_at(version) else return false
+  if state.erased is some(erasure) and erasure.version <= erased { return false }
+
+  state.labels() is some(labels) and filter.matches(labels)
+}
+
+// The key's item at a version, if it matched the filter then and hasn't been erased.
 fn Timeline.visible_at<Labels, V, F: Filter of Labels>(
   self,
   version: Version,
@@ -137,10 +178,13 @@ pub fn Timeline.due(self, round: Cursor) -> Version {
 
 // Whether a client that has read as far as a cursor holds this key.
 fn Timeline.is_held<Labels, V, F: Filter of Labels>(self, cursor: Cursor, filter: F) -> Bool {
-  claim if @is_valid() { result == @is_in_view(@seen_by(cursor), filter) }
+  claim if @is_valid() { result == @is_held_by(cursor, filter) }
 
-  is_unread = @state_at(cursor.to) is some(state) and state.since > cursor.at
-  @visible_at(if is_unread { cursor.from } else { cursor.to }, filter) is not none
+  if @state_at(cursor.to) is some(state) and state.since > cursor.at {
+    @was_visible(cursor.from, cursor.from_erased, filter)
+  } else {
+    @was_visible(cursor.to, cursor.to_erased, filter)
+  }
 }
 
 // Whether the latest write is one that a cursor hasn't read. If that came after `until`, a later
@@ -163,7 +207,7 @@ pub fn Timeline.net_change<Labels, V, K: Owned + Copy, F: Filter of Labels>(
 
   was_held = match earlier {
     some(before) => @is_held(before.cursor, before.filter)
-    none => @visible_at(round.from, filter) is not none
+    none => @was_visible(round.from, round.from_erased, filter)
   }
 
   item = @visible_at(round.to, filter) else return if was_held { :removed(key) } else { none }

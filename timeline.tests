@@ -85,3 +85,42 @@ test "a timeline gives back memory as it's forgotten, and keeps its newer states
 
   expect timeline.states.map(state => state.since) == [99, 100]
 }
+
+// The same, and then erased at 10.
+fn erased() -> Timeline<Color, Text> {
+  var timeline = eventful()
+  timeline.begin_state(10, none)
+  timeline.erase_values()
+  timeline
+}
+
+test "an erased item is never sent, and is removed where it was held" {
+  expect eventful().has_values() and not erased().has_values()
+  expect erased().net_change(7, round(0, each<Version>(1, 4, 9, 10)), not_blue) is none
+  expect erased().net_change(7, round(3, each<Version>(4, 9, 10)), not_blue) == :removed(7)
+  expect erased().net_change(7, round(4, 10), only_red) is none
+}
+
+test "a view that already leaves out an erased item doesn't lose it again" {
+  expect erased().net_change(7, Cursor { ..round(3, 10), from_erased: 9 }, only_red) == :removed(7)
+  expect erased().net_change(7, Cursor { ..round(3, 10), from_erased: 10 }, only_red) is none
+
+  left = Earlier { filter: only_red, cursor: Cursor { from: 0, at: 2, to: 3, to_erased: 10 } }
+  expect erased().net_change(7, round(0, 10), not_blue, left) is none
+  expect erased().net_change(7, round(0, 10), not_blue, left_at(only_red, 0, 2, 3)) == :removed(7)
+}
+
+test "a second erasure only takes the newer values" {
+  var timeline = erased()
+  timeline.begin_state(11, Item<Color, Text> { labels: :red, value: "fresh" })
+  expect timeline.net_change(7, round(9, 11), only_red) == :updated(7, "fresh")
+
+  timeline.begin_state(12, none)
+  timeline.erase_values()
+  expect timeline.states.filter_map(state => state.erased?.version) == [10, 10, 10, 12]
+}
+
+test "an erased state is kept for as long as it would have been" {
+  var timeline = erased()
+  expect timeline.forget_oldest(3) is none and timeline.forget_oldest(4) == 1
+}

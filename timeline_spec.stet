@@ -33,24 +33,46 @@ pub spec fn Timeline.item_at(self, version: Int) -> Item<Labels, V>? {
   if i < 0 { none } else { @states.items()[i].item }
 }
 
-pub spec fn Timeline.labels_at(self, version: Int) -> Labels? { @item_at(version)?.labels }
+spec fn Timeline.erasure_at(self, version: Int) -> Erased<Labels>? {
+  i = index_at(@states.items(), version)
+  if i < 0 { none } else { @states.items()[i].erased?.value }
+}
 
+// When the item at a version was erased, or 0 if it hasn't been.
+pub spec fn Timeline.erased_at(self, version: Int) -> Int { @erasure_at(version)?.version else 0 }
+
+pub spec fn Timeline.labels_at(self, version: Int) -> Labels? {
+  @item_at(version)?.labels else @erasure_at(version)?.labels
+}
+
+// The view at a version, less the items that had been erased by version `erased`, has this key.
 pub spec fn Timeline.is_in_view<Labels, V, F: Filter of Labels>(
   self,
   version: Int,
+  erased: Int,
   filter: F,
 ) -> Bool {
-  @labels_at(version) is some(labels) and filter.matches(labels)
+  @labels_at(version) is some(labels)
+    and filter.matches(labels)
+    and not 0 < @erased_at(version) <= erased
 }
 
 pub spec fn Timeline.due_in(self, round: Cursor) -> Int {
   if @began_at(round.to) > round.from { @began_at(round.to) } else { @written }
 }
 
-// The version at which a client has seen this key. That's its round's end, once it has read the
-// key's last state in the round, and the round's start until then.
-pub spec fn Timeline.seen_by(self, cursor: Cursor) -> Int {
-  if @began_at(cursor.to) <= cursor.at { cursor.to } else { cursor.from }
+// A client has this key if it's in the view at its round's end, once it has read the key's last
+// state in the round, and at the round's start until then.
+pub spec fn Timeline.is_held_by<Labels, V, F: Filter of Labels>(
+  self,
+  cursor: Cursor,
+  filter: F,
+) -> Bool {
+  if @began_at(cursor.to) <= cursor.at {
+    @is_in_view(cursor.to, cursor.to_erased, filter)
+  } else {
+    @is_in_view(cursor.from, cursor.from_erased, filter)
+  }
 }
 
 // A client has read this key's latest write.
@@ -67,13 +89,13 @@ pub spec fn Timeline.change_in<Labels, V, K: Owned + Copy, F: Filter of Labels>(
 ) -> Change<K, V>? {
   (was_held, is_stale) = match earlier {
     some(before) => (
-      @is_in_view(@seen_by(before.cursor), before.filter),
+      @is_held_by(before.cursor, before.filter),
       @written <= round.to and not @is_read_by(before.cursor),
     )
-    none => (@is_in_view(round.from, filter), true)
+    none => (@is_in_view(round.from, round.from_erased, filter), true)
   }
 
-  match (was_held, @is_in_view(round.to, filter)) {
+  match (was_held, @item_at(round.to) is some(item) and filter.matches(item.labels)) {
     (false, false) => none
     (false, true) => :added(key, (try @item_at(round.to)).value)
     (true, true) => if is_stale { :updated(key, (try @item_at(round.to)).value) } else { none }

@@ -20,6 +20,11 @@ pub type Signer { epochs: List<Epoch> }  // The oldest is first, and begins at v
 
 pub Signer is Bytes
 
+// What a plain token holds: its version, and its cursor's fields in order. It has the short form
+// unless its cursor refers to an erasure.
+type ShortPayload = (Version, Version, Version, Version)
+type LongPayload = (Version, Version, Version, Version, Version, Version)
+
 // What a named token holds. Its filters are encoded, and `version` is as in a plain token.
 pub data Bookmark {
   version: Version,
@@ -32,8 +37,10 @@ pub Bookmark is Bytes
 
 // Only a forged token can be signed and yet fail this.
 pub fn Bookmark.is_possible(self, latest: Version) -> Bool {
-  before = @earlier else return @cursor.to <= latest
-  @cursor.from == 0 and @cursor.at < @cursor.to and before.cursor.to <= @cursor.to <= latest
+  if @cursor.latest() > latest { return false }
+
+  before = @earlier else return true
+  @cursor.from == 0 and @cursor.at < @cursor.to and before.cursor.latest() <= @cursor.to
 }
 
 // Begins a change of filter, if this is a new one. Returns none in the middle of another change,
@@ -74,7 +81,13 @@ pub fn Signer.begin_epoch(edit self, restored: Version) {
 pub fn Signer.issue(self, version: Version, cursor: Cursor, filter: [u8]) -> Text {
   claim if @is_valid() { @is_token(result, version, cursor, filter) }
 
-  payload = bytes.encode((version, cursor.from, cursor.at, cursor.to))
+  Cursor { from, at, to, from_erased, to_erased } = cursor
+  payload = if from_erased == 0 and to_erased == 0 {
+    bytes.encode((version, from, at, to))
+  } else {
+    bytes.encode((version, from, at, to, from_erased, to_erased))
+  }
+
   codec.base64_url(concat([@signature(version, payload, filter), payload]))
 }
 
@@ -99,7 +112,7 @@ pub fn Signer.check(self, token: Str, filter: [u8]) -> Cursor? {
   if decoded.size < signature_size { return none }
 
   payload = decoded[signature_size..]
-  (version, from, at, to) = try bytes.try_decode<(Version, Version, Version, Version)>(payload)
+  (version, from, at, to, from_erased, to_erased) = try decode_payload(payload)
 
   // A bookmark's first byte says that it's a record of four fields, and this is a list.
   prove payload.first() != 0x84
@@ -109,7 +122,13 @@ pub fn Signer.check(self, token: Str, filter: [u8]) -> Cursor? {
   if not sha256.constant_time_eq(decoded[..signature_size], expected) { return none }
 
   // Anyone who has seen a save can sign a token, and that mustn't let them stop the server.
-  if from <= at <= to { Cursor { from, at, to } } else { none }
+  if from <= at <= to { Cursor { from, at, to, from_erased, to_erased } } else { none }
+}
+
+fn decode_payload(payload: [u8]) -> LongPayload? {
+  (version, from, at, to) =
+    bytes.try_decode<ShortPayload>(payload) else return bytes.try_decode<LongPayload>(payload)
+  (version, from, at, to, 0, 0)
 }
 
 pub fn Signer.issue_named(self, bookmark: Bookmark, name: Str) -> Text {

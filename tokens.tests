@@ -1,4 +1,5 @@
 const sample = Cursor { from: 3, at: 500, to: 70_000 }
+const after_erasures = Cursor { ..sample, from_erased: 9, to_erased: 70_001 }
 
 test "a token reads back as its cursor" (cursor: Cursor, filter: List<u8>) {
   signer = Signer.new()
@@ -14,7 +15,7 @@ test "a token is refused for another filter, or by another signer" {
 
 test "a token is refused if any bit is flipped, or it's cut short or extended" {
   signer = Signer.new()
-  token = signer.issue(70_001, sample, "red")
+  token = signer.issue(70_001, each(sample, after_erasures), "red")
   decoded = codec.from_base64(token) else panic("a token is base64")
   for bit in 0..decoded.size * 8 {
     var damaged = copy decoded
@@ -80,7 +81,8 @@ test "a named token is refused if any bit is flipped, or it's cut short or exten
 // The signature stays right wherever the signed bytes are split into a payload and a subject.
 test "neither kind of token can be cut up to pass for the other" {
   signer = Signer.new()
-  plain = codec.from_base64(signer.issue(70_001, sample, "red")) else panic("it's base64")
+  cursor = each(sample, after_erasures)
+  plain = codec.from_base64(signer.issue(70_001, cursor, "red")) else panic("it's base64")
   named = codec.from_base64(signer.issue_named(changing(), "red")) else panic("it's base64")
   signed = concat([named, "red"])
   for at in 0..=signed.size {

@@ -49,7 +49,13 @@ pub spec fn Signer.is_token(
   cursor: Cursor,
   filter: [u8],
 ) -> Bool {
-  payload = bytes.written((version, cursor.from, cursor.at, cursor.to))
+  Cursor { from, at, to, from_erased, to_erased } = cursor
+  payload = if from_erased == 0 and to_erased == 0 {
+    bytes.written((version, from, at, to))
+  } else {
+    bytes.written((version, from, at, to, from_erased, to_erased))
+  }
+
   codec.base64_decoded_strict(token, codec.base64_url_safe) is some(decoded)
     and decoded == signature_of(@secret_at(version), payload, filter) + payload
 }
@@ -58,9 +64,9 @@ pub spec fn Signer.is_token(
 pub spec fn Signer.is_signed(self, token: Str, cursor: Cursor, filter: [u8]) -> Bool {
   codec.from_base64_exact(token, codec.base64_url_safe) is some(decoded)
     and decoded.size >= 16
-    and bytes.try_decode<(Version, Version, Version, Version)>(decoded[16..])
-      is some((version, from, at, to))
+    and decode_payload(decoded[16..]) is some((version, from, at, to, from_erased, to_erased))
     and (from, at, to) == (cursor.from, cursor.at, cursor.to)
+    and (from_erased, to_erased) == (cursor.from_erased, cursor.to_erased)
     and decoded[..16] == signature_of(@secret_at(version), decoded[16..], filter)
 }
 

@@ -25,7 +25,20 @@ pub fn Change.key(self) -> read K {
 // and later writes wait for the next round.
 //
 // Within a round, each key's net change is due at one version, and those up to `at` have been sent.
-pub data Cursor { from: Version, at: Version, to: Version } where from <= at <= to
+//
+// An erased value can't be sent, so an erasure is the one write that does change an earlier view.
+// The view at `to` leaves out the items that had been erased by version `to_erased`, and likewise
+// for `from`. Those two stay 0 unless there's an erasure between the pages of a round.
+pub data Cursor {
+  from: Version,
+  at: Version,
+  to: Version,
+  from_erased: Version = 0,
+  to_erased: Version = 0,
+} where from <= at <= to
+
+// The latest version that it refers to.
+pub fn Cursor.latest(self) -> Version { max(@to, max(@from_erased, @to_erased)) }
 
 // Where a client that holds nothing begins.
 pub const start = Cursor { from: 0, at: 0, to: 0 }
