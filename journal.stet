@@ -21,7 +21,7 @@ pub type Journal<K: Key + Owned + Copy, Labels: Owned + Copy + Same, V: Owned + 
   // Has each version at which a key can be due: the start of each state, and its latest write.
   log: SortedMap<Version, K>,
 
-  // The versions of the deletions and changes of labels that are remembered, oldest first.
+  // The versions of the deletions, erasures and changes of labels that are remembered, in order.
   history: Deque<Version>,
   pub readonly history_limit: Size,
 
@@ -29,10 +29,14 @@ pub type Journal<K: Key + Owned + Copy, Labels: Owned + Copy + Same, V: Owned + 
   pub readonly horizon: Version,
   pub readonly version: Version,
   pub readonly size: Size,
+
+  // No value that's remembered as erased was erased after this version.
+  last_erasure: Version = 0,
 }
 
 pub Journal<K: Bytes<Anywhere>, Labels: Bytes<Anywhere>, V: Bytes<Anywhere>> is Bytes<Anywhere> {
   is_saved = true  // So that a restore can upgrade the user's records.
+  skip last_erasure
 }
 
 pub fn Journal.new(history_limit: Size) -> Journal<K, Labels, V> {
@@ -95,6 +99,20 @@ pub fn Journal.remove(edit self, key: K) -> Bool {
   true
 }
 
+// Returns false if there was no current item. Erasing a deleted one is a write too, since a client
+// that's between pages may have been sent it, and one that hasn't been now never will be.
+pub fn Journal.erase(edit self, key: K) -> Bool {
+  timeline = @timelines.get(key) else return false
+  if not timeline.has_values() { return false }
+
+  had_item = timeline.current() is not none
+  @write(key, none)
+  @timelines[key].erase_values()
+  @last_erasure = @version
+  @trim_history()
+  had_item
+}
+
 pub fn Journal.set_history_limit(edit self, history_limit: Size) {
   claim if (old self).is_valid() { @is_valid() and @keeps_views_of(old self) }
 
@@ -105,7 +123,7 @@ pub fn Journal.set_history_limit(edit self, history_limit: Size) {
   @trim_history()
 }
 
-// Gives a key an item, or deletes the one that it has. The history may then be over its limit.
+// Gives a key an item, or records that it has none. The history may then be over its limit.
 internal fn Journal.write(edit self, key: K, take item: Item<Labels, V>?) {
   claim if (old self).is_valid() { @is_valid() and @continues(old self) }
   claim if (old self).is_valid() {
@@ -113,15 +131,16 @@ internal fn Journal.write(edit self, key: K, take item: Item<Labels, V>?) {
   }
 
   claim @history_limit == old @history_limit and @horizon == old @horizon
-  spec is_removal =
-    (old self).get(key) is some(was) and not identical((old item)?.labels, some(was.labels))
+  spec is_removal = old item is none
+    or ((old self).get(key) is some(was) and not identical((old item)?.labels, some(was.labels)))
   claim @version == old @version + 1
   claim @remembered()
     == if is_removal { (old self).remembered() + [@version] } else { (old self).remembered() }
 
   edit timeline = @timelines.get_or_insert(key, Timeline.new())
   had_item = timeline.current() is not none
-  @size += Int(item is not none) - Int(had_item)
+  has_item = item is not none
+  @size += Int(has_item) - Int(had_item)
   @version += 1
   prove if (old self).is_valid() { @log.is_valid() and not @log.has(@version) }
   prove if (old self).is_valid() { is_logged(timeline, @log, key) }
@@ -131,7 +150,7 @@ internal fn Journal.write(edit self, key: K, take item: Item<Labels, V>?) {
     every other, each in @timelines { is_logged(each, @log, other) }
   }
 
-  if began_state and had_item { @history.push_back(@version) }
+  if began_state and (had_item or not has_item) { @history.push_back(@version) }
 }
 
 // Returns true if the write began a state, and false if it only changed the value.
@@ -285,12 +304,53 @@ pub fn Journal.read_page<K, Labels, V, F: Filter of Labels>(
   // Each page moves the client on, so paging ends once the writes stop.
   claim if result is some(batch) and @is_valid() and batch.has_more {
     cursor.at < batch.cursor.at < @version
+      or (cursor.at == batch.cursor.at and cursor.to_erased < batch.cursor.to_erased <= @version)
   }
 
   if not @can_answer(cursor) { return none }
   if earlier is some(before) and not @can_answer(before.cursor) { return none }
 
-  round = @round_for(cursor)
+  var batch = @read_erasures(@round_for(cursor), filter, page_size)
+  if batch.has_more { return batch }
+
+  rest = @read_round(batch.cursor, filter, page_size - batch.changes.size, earlier)
+  batch.changes.append(rest.changes)
+  Batch { changes: batch.changes, cursor: rest.cursor, has_more: rest.has_more }
+}
+
+// Removes what a client has read in its round and has been erased since. The round can't go on
+// until that's done, because it leaves out every erased item, and one version has to tell the next
+// round which of them the client holds. `has_more` says that some removals didn't fit.
+fn Journal.read_erasures<K, Labels, V, F: Filter of Labels>(
+  self,
+  round: Cursor,
+  filter: F,
+  page_size: PageSize,
+) -> Batch<K, V> {
+  var changes = List<Change<K, V>>()
+  seen = max(round.to, round.to_erased)
+  if @last_erasure <= seen { return Batch { changes, cursor: round, has_more: false } }
+
+  for entry in @log.iter().greater_than(seen).at_most(@last_erasure) {
+    if not @timelines[entry.value].is_withdrawn(round, entry.key, filter) { continue }
+    if changes.size == page_size {
+      return Batch { changes, cursor: Cursor { ..round, to_erased: entry.key - 1 }, has_more: true }
+    }
+
+    changes.push(:removed(entry.value))
+  }
+
+  Batch { changes, cursor: Cursor { ..round, to_erased: @last_erasure }, has_more: false }
+}
+
+// The next changes of a round, as many as there's room for.
+fn Journal.read_round<K, Labels, V, F: Filter of Labels>(
+  self,
+  round: Cursor,
+  filter: F,
+  room: Int,
+  earlier: Earlier<F>?,
+) -> Batch<K, V> {
   var changes = List<Change<K, V>>()
   unread = @log.iter().greater_than(round.at).at_most(round.to)
   spec entries = unread.entries()
@@ -298,7 +358,7 @@ pub fn Journal.read_page<K, Labels, V, F: Filter of Labels>(
 
   spec var visited = 0
   for entry in unread {
-    invariant changes.size <= page_size
+    invariant changes.size <= room
     invariant if @is_valid() {
       changes.size <= visited <= entries.size and identical(_rest.entries(), entries[visited..])
     }
@@ -328,7 +388,7 @@ pub fn Journal.read_page<K, Labels, V, F: Filter of Labels>(
     change = timeline.net_change(entry.value, round, filter, earlier) else continue
 
     // Stopping only at a change that doesn't fit saves the client from asking for an empty page.
-    if changes.size == page_size {
+    if changes.size == room {
       return Batch { changes, cursor: Cursor { ..round, at: entry.key - 1 }, has_more: true }
     }
 
@@ -349,7 +409,7 @@ pub fn Journal.read_page<K, Labels, V, F: Filter of Labels>(
     )
   }
 
-  finished = Cursor { from: round.to, at: round.to, to: round.to }
+  finished = Cursor { from: round.to, at: round.to, to: round.to, to_erased: round.to_erased }
   Batch { changes, cursor: finished, has_more: round.to < @version }
 }
 
@@ -360,6 +420,6 @@ pub fn Journal.round_for(self, cursor: Cursor) -> Cursor {
   if cursor.at < cursor.to {
     cursor
   } else {
-    Cursor { from: cursor.to, at: cursor.to, to: @version }
+    Cursor { from: cursor.to, at: cursor.to, to: @version, from_erased: cursor.to_erased }
   }
 }

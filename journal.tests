@@ -47,6 +47,53 @@ test "an unsent item that leaves the view between pages doesn't bring its new va
   expect red_page(journal, first.cursor, 9).changes == [:added(3, 31)]
 }
 
+test "an item that's erased between pages is removed if it was sent, and else never mentioned" {
+  var journal = three_red(history_limit: 4)
+  first = red_page(journal, start, 1)
+  if each(false, true) { expect journal.remove(1) and journal.remove(3) }
+  for key in [1, 3] { _ = journal.erase(key) }
+
+  second = red_page(journal, first.cursor, 9)
+  expect second.changes == [:removed(1), :added(2, 20)]
+  expect red_page(journal, second.cursor, 9) is Batch { changes: [], has_more: false, .. }
+}
+
+test "the removals of erased items are paged too" {
+  var journal = three_red()
+  first = red_page(journal, start, 2)
+  expect journal.erase(2) and journal.erase(1)
+  journal.put(1, :red, 11)
+
+  var cursor = first.cursor
+  for change in [Change<Int, Int>.removed(2), :removed(1), :added(3, 30), :added(1, 11)] {
+    page = red_page(journal, cursor, 1)
+    expect page.changes == [change] and page.has_more == (change != :added(1, 11))
+    cursor = page.cursor
+  }
+}
+
+test "a client that's paging isn't held up by an erasure before every page" {
+  var journal = Numbers.new(100)
+  for key in 0..20 { journal.put(key, :red, key) }
+
+  var cursor = red_page(journal, start, 2).cursor
+  for key in 2..19 {
+    expect journal.erase(key - 2)
+    page = red_page(journal, cursor, 2)
+    expect page.changes == [:removed(key - 2), :added(key, key)]
+    cursor = page.cursor
+  }
+}
+
+test "only an erasure that drops a value is recorded" {
+  var journal = three_red(history_limit: 9)
+  expect journal.erase(1) and journal.remove(2) and not journal.erase(2)
+  expect journal.history.size == 3
+
+  for key in [1, 2, 4] { expect not journal.erase(key) }
+  expect journal.history.size == 3 and journal.version == 6 and not journal.timelines.has(4)
+}
+
 test "a write that changes nothing isn't recorded" {
   var journal = three_red()
   journal.put(1, :red, 10)
@@ -120,6 +167,17 @@ test "forgotten keys leave nothing behind" {
   expect journal.history.size == 5 and journal.timelines.size == 3 and journal.log.size == 8
 }
 
+test "erased keys leave nothing behind once they're forgotten" {
+  var journal = Numbers.new(2)
+  for key in 0..1000 {
+    journal.put(key, :red, 0)
+    if key % 2 == 1 { expect journal.remove(key) }
+    _ = journal.erase(key)
+  }
+
+  expect journal.history.size == 2 and journal.timelines.size == 1 and journal.log.size == 3
+}
+
 type Client { filter: Colors, cursor: Cursor = start, held: Map<Int, Int> = Map() }
 
 // Reads and applies one page, and returns its changes. If it has to start over, it returns none.
@@ -158,10 +216,15 @@ fn Client.catch_up(edit self, journal: Numbers, model: Model, page_size: PageSiz
   }
 
   if before.at == before.to {
-    expected = model.net_changes(before.to, model.version(), @filter)
+    expected = model.net_changes(before, @filter)
     expect Set.of(changes) == expected and changes.size == expected.size
     expect pages == max(1, expected.size.ceil_div(page_size))
   }
+}
+
+fn Journal.remembered_values<K, Labels, V: Key>(self, key: K) -> Set<V> {
+  timeline = @timelines.get(key) else return Set()
+  Set.of(timeline.states.filter_map(state => state.item?.value))
 }
 
 const key_count = 6
@@ -171,6 +234,7 @@ test "clients that page while others write agree with the model" (seed: u64) {
   history_limit = [0, 1, 3, 8, 1000][rng.below(5)]
   var journal = Numbers.new(history_limit), model = Model { history_limit }
   var clients = [Client { filter: only_red }, Client { filter: not_blue }]
+  erases = rng.below(2) == 0
   for _ in 0..300 {
     key = rng.below(key_count)
     edit client = clients[rng.below(2)]
@@ -182,12 +246,14 @@ test "clients that page while others write agree with the model" (seed: u64) {
         model.put(key, color, value)
       }
       6 => expect journal.remove(key) == model.remove(key)
+      8 if erases => expect journal.erase(key) == model.erase(key)
       7 => client.catch_up(journal, model, 1 + rng.below(3))
       else => _ = client.read(journal, model, 1 + rng.below(2))
     }
 
     rows = model.rows()
     expect journal.size == rows.size and journal.get(key)?.value == rows.get(key)?.value
+    expect journal.remembered_values(key) == model.remembered_values(key)
 
     // What's kept beyond the items is at most two entries for each removal in the history.
     expect journal.history.size == min(history_limit, model.removals.size)

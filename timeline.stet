@@ -187,6 +187,19 @@ fn Timeline.is_held<Labels, V, F: Filter of Labels>(self, cursor: Cursor, filter
   }
 }
 
+// Whether a client has already read this key in its round, and holds an item that the write at
+// `version` erased.
+pub fn Timeline.is_withdrawn<Labels, V, F: Filter of Labels>(
+  self,
+  round: Cursor,
+  version: Version,
+  filter: F,
+) -> Bool {
+  state = @state_at(round.to) else return false
+  erasure = state.erased else return false
+  state.since <= round.at and erasure.version == version and filter.matches(erasure.labels)
+}
+
 // Whether the latest write is one that a cursor hasn't read. If that came after `until`, a later
 // round will report it.
 fn Timeline.is_owed(self, cursor: Cursor, until: Version) -> Bool {
