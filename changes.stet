@@ -1,7 +1,7 @@
 // Tells each returning client what has changed in its filtered view of a keyed collection.
 //
-// The server records its writes with `put` and `remove`. `changes_since` takes a client's token and
-// filter, and returns a page of net changes with a new token, or a demand to start over.
+// The server records its writes with `put`, `remove` and `erase`. `changes_since` takes a client's
+// token and filter, and returns a page of net changes with a new token, or a demand to start over.
 // `changes_for` does the same for a named client, whose filter may change.
 
 pub module
@@ -10,7 +10,7 @@ import bytes { Anywhere, Bytes }
 import json { Json }
 import sha256
 import ./filters
-import ./journal { Journal }
+import ./journal { Erasures, Journal }
 import ./same
 import ./tokens { Bookmark, Signer }
 import ./view { Cursor }
@@ -85,6 +85,10 @@ pub fn Collection.put(edit self, key: K, take labels: F.Labels, take value: V) {
 
 // Deletes an item. Returns false if there was none.
 pub fn Collection.remove(edit self, key: K) -> ignorable Bool { @journal.remove(key) }
+
+// Deletes an item as `remove` does, and drops every value that's remembered for its key, even if it
+// was deleted earlier. The key and its labels stay until the history forgets them.
+pub fn Collection.erase(edit self, key: K) -> ignorable Bool { @journal.erase(key) }
 
 // The next page for a client, with at most `page_size` changes. A client that holds nothing has no
 // token. Asking changes nothing, so a request whose reply was lost can be repeated.
@@ -226,9 +230,19 @@ pub fn Collection.save<K: Bytes<Anywhere>, V: Bytes<Anywhere>, F: Filter of Byte
 ) -> List<u8> {
   var saved = copy format_mark.bytes
   bytes.encode_to(@signer, edit saved)
-  bytes.encode_to(@journal, edit saved)
+  Collection<K, V, F>.encode_journal(@journal, edit saved)
   saved.extend(sha256.sha256(saved))
   saved
+}
+
+// A journal with no erasures is written just as it was before there could be any.
+fn Collection.encode_journal<K: Bytes<Anywhere>, V: Bytes<Anywhere>, F: Filter of Bytes<Anywhere>>(
+  journal: Journal<K, F.Labels, V>,
+  edit out: List<u8>,
+) {
+  bytes.encode_to(journal, edit out)
+  erasures = journal.erasures()
+  if not erasures.states.is_empty() { bytes.encode_to(erasures, edit out) }
 }
 
 // Reads what `save` returned. The save needn't be the latest: a token that was issued after a write
@@ -251,7 +265,9 @@ pub fn Collection.restore<K: Bytes<Anywhere>, V: Bytes<Anywhere>, F: Filter of B
   // Clients hold what was saved, so if it's read as anything else, no token keeps its secret.
   claim before Collection<K, V, F>.restarted(decoded, _) {
     written = saved[..saved.size - 32]
-    written.ends_with(bytes.encode(decoded.journal))
+    written.ends_with(bytes.encode(decoded.journal) + bytes.encode(decoded.journal.erasures()))
+      or (written.ends_with(bytes.encode(decoded.journal))
+        and decoded.journal.erasures().states.is_empty())
       or written.ends_with(bytes.encode(Unversioned<K, F.Labels, V>(decoded.journal)))
       or any Random.bytes(size) returned fresh {
         size >= 32 and decoded.signer.signs_with(fresh, after: -1)
@@ -264,23 +280,35 @@ pub fn Collection.restore<K: Bytes<Anywhere>, V: Bytes<Anywhere>, F: Filter of B
   has_versions = contents.starts_with(format_mark)
   var at = if has_versions { format_mark.size } else { 0 }
   saved_signer = bytes.try_decode_at<Signer>(contents, edit at) else fail BadSave {}
-  (decoded, is_as_saved) = if has_versions {
-    decode_and_compare<Journal<K, F.Labels, V>>(contents[at..])
+
+  // A reader doesn't report that it ran an upgrade, filled in a field or skipped one, but each of
+  // those changes the bytes that would be written.
+  var rewritten = List<u8>()
+  decoded = if has_versions {
+    read = Collection<K, V, F>.decode_journal(contents[at..])
+    Collection<K, V, F>.encode_journal(read, edit rewritten)
+    read
   } else {
-    (older, is_as_saved) = decode_and_compare<Unversioned<K, F.Labels, V>>(contents[at..])
-    (older.value, is_as_saved)
+    older = bytes.try_decode<Unversioned<K, F.Labels, V>>(contents[at..]) else fail BadSave {}
+    bytes.encode_to(older, edit rewritten)
+    older.value
   }
 
-  signer = if is_as_saved { saved_signer } else { Signer.new() }
+  signer = if rewritten == contents[at..] { saved_signer } else { Signer.new() }
   Collection<K, V, F> { journal: decoded, signer }.restarted(history_limit)
 }
 
-// Reads a value, and says whether it would be written as the same bytes. A reader doesn't report
-// that it ran an upgrade, filled in a field or skipped one, but each of those changes the bytes.
-fn decode_and_compare<T: Owned + Bytes<Anywhere>>(written: [u8]) -> (T, Bool) fails BadSave {
-  value = bytes.try_decode<T>(written) else fail BadSave {}
-  is_as_written = bytes.encode(value) == written
-  (value, is_as_written)
+fn Collection.decode_journal<K: Bytes<Anywhere>, V: Bytes<Anywhere>, F: Filter of Bytes<Anywhere>>(
+  written: [u8],
+) -> Journal<K, F.Labels, V> fails BadSave {
+  var at = 0
+  var decoded = bytes.try_decode_at<Journal<K, F.Labels, V>>(written, edit at) else fail BadSave {}
+  if at == written.size { return decoded }
+
+  erasures = bytes.try_decode<Erasures<F.Labels>>(written[at..]) else fail BadSave {}
+  if not decoded.restore_erasures(erasures) { fail BadSave {} }
+
+  decoded
 }
 
 // All that a restore does once it has read the bytes and chosen its signer.

@@ -5,7 +5,7 @@ part journal_spec
 import bytes { Anywhere, Bytes }
 import sorted { Entry, SortedMap }
 import ./same { Same }
-import ./timeline { Item, Timeline }
+import ./timeline { Erased, Item, Timeline }
 import ./view { Change, Cursor, Earlier, Filter, Version, start }
 
 const max_log_size = 1 << 47  // Such a log would take petabytes.
@@ -38,6 +38,11 @@ pub Journal<K: Bytes<Anywhere>, Labels: Bytes<Anywhere>, V: Bytes<Anywhere>> is 
   is_saved = true  // So that a restore can upgrade the user's records.
   skip last_erasure
 }
+
+// What a journal's own bytes leave out: each erased state, and the version at which it began.
+pub data Erasures<Labels: Owned> { states: List<(Version, Erased<Labels>)> }
+
+pub Erasures<Labels: Bytes<Anywhere>> is Bytes<Anywhere> { is_saved = true }
 
 pub fn Journal.new(history_limit: Size) -> Journal<K, Labels, V> {
   claim result.is_valid() and result.history_size() == 0 and result.history_limit == history_limit
@@ -111,6 +116,29 @@ pub fn Journal.erase(edit self, key: K) -> Bool {
   @last_erasure = @version
   @trim_history()
   had_item
+}
+
+pub fn Journal.erasures(self) -> Erasures<Labels> {
+  var states = List<(Version, Erased<Labels>)>()
+  for _, timeline in @timelines {
+    for state in timeline.states {
+      if state.erased is some(erased) { states.push((state.since, erased.value)) }
+    }
+  }
+
+  Erasures { states }
+}
+
+// Completes a journal that was read from bytes. Returns false if these aren't its erasures.
+pub fn Journal.restore_erasures(edit self, take erasures: Erasures<Labels>) -> Bool {
+  for (since, erased) in take erasures.states {
+    @last_erasure = max(@last_erasure, erased.version)
+    key = @log.get(since) else return false
+    edit timeline = @timelines.get(key) else return false
+    if not timeline.mark_erased(since, erased) { return false }
+  }
+
+  true
 }
 
 pub fn Journal.set_history_limit(edit self, history_limit: Size) {
@@ -409,7 +437,7 @@ fn Journal.read_round<K, Labels, V, F: Filter of Labels>(
     )
   }
 
-  finished = Cursor { from: round.to, at: round.to, to: round.to, to_erased: round.to_erased }
+  finished = Cursor { ..round, from: round.to, at: round.to, from_erased: 0 }
   Batch { changes, cursor: finished, has_more: round.to < @version }
 }
 
@@ -420,6 +448,12 @@ pub fn Journal.round_for(self, cursor: Cursor) -> Cursor {
   if cursor.at < cursor.to {
     cursor
   } else {
-    Cursor { from: cursor.to, at: cursor.to, to: @version, from_erased: cursor.to_erased }
+    Cursor {
+      from: cursor.to,
+      at: cursor.to,
+      to: @version,
+      from_erased: cursor.to_erased,
+      to_erased: 0,
+    }
   }
 }

@@ -87,6 +87,15 @@ pub fn Timeline.erase_values(edit self) {
   }
 }
 
+// Puts back what a state's bytes leave out. Returns false if no state without an item began then.
+pub fn Timeline.mark_erased(edit self, since: Version, take erased: Erased<Labels>) -> Bool {
+  edit state = @states.get(@states_until(since) - 1) else return false
+  if state.since != since or state.item is not none { return false }
+
+  state.erased = Box.of(erased)
+  true
+}
+
 // Drops the oldest state if no view from `horizon` on needs it, and returns when it began. A
 // deletion isn't needed once there's no state before it.
 pub fn Timeline.forget_oldest(edit self, horizon: Version) -> Version? {
