@@ -266,7 +266,12 @@ shared port Shop = Server { write, answer, answer_for }
 type Server { fruit: Fruit, expected: Map<Text, Int> = Map() }
 
 fn Server.write(edit self, key: Str, color: Color?, value: Int) {
-  if color is some(labels) { @fruit.put(key, labels, value) } else { @fruit.remove(key) }
+  match color {
+    some(labels) => @fruit.put(key, labels, value)
+    none if value % 2 == 0 => @fruit.remove(key)
+    none => @fruit.erase(key)
+  }
+
   if color == :red { @expected[key] = value } else { @expected.swap_remove(key) }
 }
 

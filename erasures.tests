@@ -1,5 +1,6 @@
 // Erasing a key, as its clients and its saves see it. An item's label is its project.
 import bytes { Bytes }
+import random
 import ./changes { Answer, Change, Collection, Filter, Page, PageSize }
 import ./helpers { apply_strictly }
 
@@ -162,4 +163,43 @@ test "a value that's none isn't taken for an erased one" {
   items = Collection<Int, Text?, Projects>.restore(items.save(), 10)
   expect items.changes_since(none, Projects { wanted: ["A"] }, 10)
     is :page(Page { changes: [:added(1, none)], .. })
+}
+
+// This needs no model. Each value is put once, and is looked for in the pages and the save's bytes.
+test "no erased value is sent or saved, and no other item changes" (seed: u64) {
+  var rng = random.new(seed), items = Items.new(1000), current = Map<Int, Text>()
+  var values = List.filled(5, List<Text>()), erased = Set<Text>()
+  var clients = [Client { wanted: ["A", "B"] }, Client { wanted: ["A"], name: "ann" }]
+  for step in 0..150 {
+    key = rng.below(values.size)
+    match rng.below(12) {
+      0..=3 => {
+        value = "<value {step}>"
+        items.put(key, ["A", "B", "C"][rng.below(3)], value)
+        values[key].push(value)
+        current[key] = value
+      }
+      4 => expect items.remove(key) == (current.swap_remove(key) is not none)
+      5 | 6 => {
+        expect items.erase(key) == (current.swap_remove(key) is not none)
+        erased.extend(values[key])
+      }
+      7 => {
+        saved = items.save()
+        expect not erased.any(value => saved.contains(value))
+        items = Items.restore(saved, 1000)
+      }
+      else => {
+        edit client = clients[rng.below(2)]
+        page = client.read(items, 1)
+        expect not page.changes.any(change => {
+          change is :added(_, value) | :updated(_, value) and erased.has(value)
+        })
+
+        if client.name is not none and not page.has_more { client.wanted = [["A", "B"][key % 2]] }
+      }
+    }
+
+    for each in 0..values.size { expect items.get(each) == current.get(each) }
+  }
 }

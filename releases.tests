@@ -93,7 +93,8 @@ fn run_last_release(seed: u64) -> LastRelease {
   var rng = random.new(seed), items = Items<Original>.new(history_limit)
   var client = Client {}, clients = List<Client>()
 
-  // A save has each item as it is now, and as it was when it was deleted or relabeled.
+  // A save has each item as it is now, and as it was when it was deleted or relabeled. An
+  // erasure only takes the values out of those.
   var current = Map<Part<Original>, [Part<Original>; 3]>(), ended = List<[Part<Original>; 3]>()
   for _ in 0..rng.below(20) {
     if rng.below(2) == 0 {
@@ -102,7 +103,13 @@ fn run_last_release(seed: u64) -> LastRelease {
     }
 
     key = draw_part(edit rng)
-    if rng.below(4) == 0 {
+    if rng.below(6) == 0 {
+      items.erase(key)
+      if current.swap_remove(key) is some(was) { ended.push(was) }
+      for edit parts in ended {
+        if parts[0] == key { parts[2] = :plain(0) }
+      }
+    } else if rng.below(4) == 0 {
       items.remove(key)
       if current.swap_remove(key) is some(was) { ended.push(was) }
     } else {

@@ -16,13 +16,20 @@ const history_limits: [Size; 5] = [0, 1, 3, 8, 1000]
 
 // `authors` has the run of the server that wrote each version. It tells a write that was lost from
 // the one that later took its number.
-type Server { numbers: Numbers, model: Model, authors: List<Int> = [0], run: Int = 0 }
+type Server { numbers: Numbers, model: Model, erases: Bool, authors: List<Int> = [0], run: Int = 0 }
+
+fn Server.new(history_limit: Size, edit rng: random.Rng) -> Server {
+  erases = rng.below(2) == 0
+  Server { numbers: Numbers.new(history_limit), model: Model { history_limit }, erases }
+}
 
 data Save { bytes: List<u8>, model: Model, authors: List<Int> }
 
 fn Server.write(edit self, edit rng: random.Rng) {
   key = rng.below(key_count)
-  if rng.below(6) == 0 {
+  if @erases and rng.below(5) == 0 {
+    expect @numbers.erase(key) == @model.erase(key)
+  } else if rng.below(6) == 0 {
     expect @numbers.remove(key) == @model.remove(key)
   } else {
     // A value's tens are its color, so a client can tell if it's from outside its filter.
@@ -41,7 +48,14 @@ fn Server.save(self) -> Save {
 
 fn Server.restart(edit self, save: Save, history_limit: Size) {
   numbers = Numbers.restore(save.bytes, history_limit)
-  self = Server { numbers, model: save.model, authors: save.authors, run: @run + 1 }
+  self = Server {
+    numbers,
+    model: save.model,
+    erases: @erases,
+    authors: save.authors,
+    run: @run + 1,
+  }
+
   @model.set_history_limit(history_limit)
 }
 
@@ -55,9 +69,20 @@ data Client {
 // A token isn't encrypted, so its cursor can be read from behind its signature.
 fn Client.cursor(self) -> Cursor {
   decoded = codec.from_base64(@token else return start) else panic("a token is base64")
-  (_, from, at, to) = bytes.try_decode<(Version, Version, Version, Version)>(decoded[16..])
-    else panic("a token holds four versions")
-  Cursor { from, at, to }
+  if bytes.try_decode<(Version, Version, Version, Version)>(decoded[16..])
+      is some((_, from, at, to)) {
+    return Cursor { from, at, to }
+  }
+
+  (_, from, at, to, from_erased, to_erased) = bytes.try_decode<(
+    Version,
+    Version,
+    Version,
+    Version,
+    Version,
+    Version,
+  )>(decoded[16..]) else panic("a token holds four versions or six")
+  Cursor { from, at, to, from_erased, to_erased }
 }
 
 // Reads and applies one page, or starts over. Returns true if there's more to read.
@@ -97,7 +122,7 @@ fn Client.catch_up(edit self, server: Server, page_size: PageSize) {
 test "clients agree with the model across restores of new and old saves" (seed: u64) {
   var rng = random.new(seed)
   history_limit = history_limits[rng.below(5)]
-  var server = Server { numbers: Numbers.new(history_limit), model: Model { history_limit } }
+  var server = Server.new(history_limit, edit rng)
   var saves: List<Save> = [server.save()]
   var clients = [Client { filter: only_red }, Client { filter: not_blue }]
 
@@ -219,7 +244,7 @@ fn draw_filter(edit rng: random.Rng) -> Colors {
 test "named clients agree with the model as their filters change, across restores" (seed: u64) {
   var rng = random.new(seed)
   history_limit = history_limits[rng.below(5)]
-  var server = Server { numbers: Numbers.new(history_limit), model: Model { history_limit } }
+  var server = Server.new(history_limit, edit rng)
   var saves: List<Save> = [server.save()]
   var clients = [NamedClient { name: "ann" }, NamedClient { name: "" }]
   var absent: List<NamedClient> = [clients[0]]
@@ -249,7 +274,7 @@ test "named clients agree with the model as their filters change, across restore
 test "a client that keeps its filter gets the same pages, whenever it moves over" (seed: u64) {
   var rng = random.new(seed)
   history_limit = history_limits[rng.below(5)]
-  var server = Server { numbers: Numbers.new(history_limit), model: Model { history_limit } }
+  var server = Server.new(history_limit, edit rng)
   var plain: Text? = none, named: Text? = none
   for _ in 0..100 {
     for _ in 0..rng.below(4) { server.write(edit rng) }

@@ -148,6 +148,16 @@ test "clients have to start over after an upgrade of the labels" {
     is Page { changes: [], has_more: false, .. }
 }
 
+test "the labels of an erased item are upgraded too" {
+  var older = InDollars.new(10), expected = InCents.new(10)
+  older.put(dollars(1), dollars(2), dollars(3))
+  expected.put(cents(1), cents(2), cents(3))
+  expect older.erase(dollars(1)) and expected.erase(cents(1))
+
+  restored = InCents.restore(InCents.restore(older.save(), 10).save(), 10)
+  expect restored.journal.erasures() == expected.journal.erasures()
+}
+
 data Book is Bytes { title: Text }
 data RatedBook is Bytes { title: Text, stars: Int = 3 }
 
