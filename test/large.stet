@@ -24,6 +24,11 @@ fn Server.put(edit self, key: Int, owner: Int, value: Int) {
   @plain[key] = (owner, value)
 }
 
+fn Server.erase(edit self, key: Int) {
+  @numbers.erase(key)
+  @plain.swap_remove(key)
+}
+
 // Of these writes, 80% are edits, 10% change an owner and 10% are deletions.
 fn Server.write_at_random(edit self, count: Int) {
   for _ in 0..count {
@@ -48,7 +53,7 @@ type Client {
   received: Int = 0,
 }
 
-fn Client.sync(edit self, edit server: Server, writes_per_page: Int) {
+fn Client.sync(edit self, edit server: Server, writes_per_page: Int, erasures_per_page: Int = 0) {
   loop {
     answer = match @name {
       some(name) => server.numbers.changes_for(name, @token, @filter, 500)
@@ -70,6 +75,7 @@ fn Client.sync(edit self, edit server: Server, writes_per_page: Int) {
     @token = page.token
     if not page.has_more { return }
     server.write_at_random(writes_per_page)
+    for _ in 0..erasures_per_page { server.erase(server.rng.below(item_count)) }
   }
 }
 
@@ -130,9 +136,23 @@ fn main() {
   timed("change from 99.9% to 0.1%, amid writes", () => named.sync(edit server, 100))
   named.check(server)
 
+  wide = Client { filter: wide.filter }
+  timed("first sync of all, amid erasures", () => wide.sync(edit server, 0, erasures_per_page: 20))
+  wide.check(server)
+  timed("100,000 erasures", () => for key in 0..100_000 { server.erase(key * 10) })
+  timed("save and restore after those", () => {
+    server.numbers = Numbers.restore(server.numbers.save(), history_limit)
+  })
+
+  timed("catch up on the erasures", () => wide.sync(edit server, 0))
+  wide.check(server)
+
   // One key fills the whole history, which is the worst case for its timeline.
   timed("relabel one key 1,000,000 times", () => for n in 0..1_000_000 { server.put(0, n % 2, n) })
   narrow = Client { filter: narrow.filter }
   timed("first sync of 0.1% after that", () => narrow.sync(edit server, 0))
+  narrow.check(server)
+  timed("erase that key", () => server.erase(0))
+  narrow.sync(edit server, 0)
   narrow.check(server)
 }
