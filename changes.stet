@@ -88,7 +88,14 @@ pub fn Collection.remove(edit self, key: K) -> ignorable Bool { @journal.remove(
 
 // Deletes an item as `remove` does, and drops every value that's remembered for its key, even if it
 // was deleted earlier. The key and its labels stay until the history forgets them.
-pub fn Collection.erase(edit self, key: K) -> ignorable Bool { @journal.erase(key) }
+pub fn Collection.erase(edit self, key: K) -> ignorable Bool {
+  claim result == ((old self).get(key) is not none)
+  claim if (old self).is_valid() {
+    @get(key) is none and @journal.has_same_items(old @journal, except: key)
+  }
+
+  @journal.erase(key)
+}
 
 // The next page for a client, with at most `page_size` changes. A client that holds nothing has no
 // token. Asking changes nothing, so a request whose reply was lost can be repeated.
@@ -321,6 +328,7 @@ internal fn Collection.restarted(take self, history_limit: Size) -> Collection<K
     result.is_valid()
       and result.journal.continues(before.journal)
       and result.journal.keeps_views_of(before.journal)
+      and result.journal.only_adds_current(before.journal)
       and result.signer.keeps_secrets_of(before.signer, before.journal.version)
   }
 

@@ -47,7 +47,9 @@ pub Erasures<Labels: Bytes<Anywhere>> is Bytes<Anywhere> { is_saved = true }
 pub fn Journal.new(history_limit: Size) -> Journal<K, Labels, V> {
   claim result.is_valid() and result.history_size() == 0 and result.history_limit == history_limit
   claim result.version == 0 and result.horizon == 0
-  claim every key: K { result.get(key) is none }
+  claim every key: K {
+    result.get(key) is none and result.timeline(key).states.size == 0
+  }
 
   Journal {
     timelines: Map(),
@@ -73,6 +75,7 @@ pub fn Journal.put(edit self, key: K, take labels: Labels, take value: V) {
   }
 
   claim if (old self).is_valid() { @has_same_items(old self, except: key) }
+  claim if (old self).is_valid() { @only_adds_current(old self) }
   claim @history_limit == old @history_limit
     and (identical(self, old self) or @history_size() <= @history_limit)
 
@@ -96,6 +99,7 @@ pub fn Journal.remove(edit self, key: K) -> Bool {
   claim @history_limit == old @history_limit
     and (identical(self, old self) or @history_size() <= @history_limit)
   claim if (old self).history_size() <= @history_limit { @has_history_after(old self, result) }
+  claim if (old self).is_valid() { @only_adds_current(old self) }
 
   if @get(key) is none { return false }
 
@@ -107,15 +111,48 @@ pub fn Journal.remove(edit self, key: K) -> Bool {
 // Returns false if there was no current item. Erasing a deleted one is a write too, since a client
 // that's between pages may have been sent it, and one that hasn't been now never will be.
 pub fn Journal.erase(edit self, key: K) -> Bool {
-  timeline = @timelines.get(key) else return false
-  if not timeline.has_values() { return false }
+  claim result == ((old self).get(key) is not none)
+  claim if (old self).is_valid() { @is_valid() and @continues(old self) }
+  claim if (old self).is_valid() { @get(key) is none and @has_same_items(old self, except: key) }
+  claim @history_limit == old @history_limit
+    and (identical(self, old self) or @history_size() <= @history_limit)
+  claim if (old self).history_size() <= @history_limit {
+    @has_history_after(old self, (old self).has_values(key))
+  }
 
-  had_item = timeline.current() is not none
+  claim if (old self).is_valid() { not @has_values(key) and @only_adds_current(old self) }
+  claim if not (old self).has_values(key) { identical(self, old self) }
+
+  if not @has_values(key) { return false }
+
+  had_item = @get(key) is not none
   @write(key, none)
-  @timelines[key].erase_values()
-  @last_erasure = @version
+  @erase_values(key)
+  prove if (old self).is_valid() { @continues(old self) and @only_adds_current(old self) }
   @trim_history()
   had_item
+}
+
+pub fn Journal.has_values(self, key: K) -> Bool {
+  @timelines.get(key) is some(timeline) and timeline.has_values()
+}
+
+// The latest write has to be the one that deleted this key.
+internal fn Journal.erase_values(edit self, key: K) {
+  spec was_valid = (old self).is_valid() and (old self).timeline(key).written == old @version
+  claim if was_valid { @is_valid() }
+  claim if was_valid { @timeline(key).keeps_labels_of((old self).timeline(key)) }
+  claim not @has_values(key)
+    and @get(key) is none
+    and @timeline(key).written == (old self).timeline(key).written
+  claim every other: K {
+    other == key or identical(@timeline(other), (old self).timeline(other))
+  }
+
+  claim identical(self, Journal { ..old self, timelines: @timelines, last_erasure: @version })
+
+  @timelines[key].erase_values()
+  @last_erasure = @version
 }
 
 pub fn Journal.erasures(self) -> Erasures<Labels> {
@@ -144,7 +181,7 @@ pub fn Journal.restore_erasures(edit self, take erasures: Erasures<Labels>) -> B
 pub fn Journal.set_history_limit(edit self, history_limit: Size) {
   claim if (old self).is_valid() { @is_valid() and @keeps_views_of(old self) }
 
-  claim if (old self).is_valid() { @continues(old self) }
+  claim if (old self).is_valid() { @continues(old self) and @only_adds_current(old self) }
   claim @history_limit == history_limit and @keeps_latest((old self).remembered(), old @horizon)
 
   @history_limit = history_limit
@@ -158,10 +195,11 @@ internal fn Journal.write(edit self, key: K, take item: Item<Labels, V>?) {
     identical(@get(key), old item) and @has_same_items(old self, except: key)
   }
 
+  claim @only_adds_current(old self)
   claim @history_limit == old @history_limit and @horizon == old @horizon
   spec is_removal = old item is none
     or ((old self).get(key) is some(was) and not identical((old item)?.labels, some(was.labels)))
-  claim @version == old @version + 1
+  claim @version == old @version + 1 and @timeline(key).written == @version
   claim @remembered()
     == if is_removal { (old self).remembered() + [@version] } else { (old self).remembered() }
 
@@ -176,6 +214,29 @@ internal fn Journal.write(edit self, key: K, take item: Item<Labels, V>?) {
 
   prove if (old self).is_valid() {
     every other, each in @timelines { is_logged(each, @log, other) }
+  }
+
+  prove if (old self).is_valid() {
+    every _, each in @timelines {
+      each.written <= @version and each.is_erased_until(@last_erasure)
+    }
+  }
+
+  prove if (old self).is_valid() {
+    every version: Version {
+      if @log.get(version) is some(other) { version <= @version and @timelines.has(other) }
+    }
+  }
+
+  prove if (old self).is_valid() {
+    every version in @history.items() {
+      @log.get(version) is some(other) and @timeline(other).began_at(version) == version
+    }
+  }
+
+  prove if (old self).is_valid() and began_state { @timeline(key).began_at(@version) == @version }
+  prove if (old self).is_valid() {
+    @size == @timelines.entry_list().count(entry => entry.value.current() is not none)
   }
 
   if began_state and (had_item or not has_item) { @history.push_back(@version) }
@@ -203,11 +264,21 @@ internal fn write_timeline<K: Key + Owned + Copy, Labels: Owned + Copy + Same, V
 
   claim timeline.written == version and identical(timeline.current(), old item)
   claim timeline.keeps_past_of(old timeline, version)
+  claim if result { timeline.began_at(version) == version }
+  claim timeline.only_adds_current(old timeline) and timeline.adds_no_erasure(old timeline)
   claim result
     != ((old timeline).current() is some(was) and identical((old item)?.labels, some(was.labels)))
 
   if timeline.last_edit() is some(earlier) { _ = log.remove(earlier) }
   add_entry(edit log, version, key)
+  prove if was_valid { has_states_logged(timeline, log, key) }
+  prove if was_valid {
+    every other: Version {
+      if log.get(other) == key and other != version {
+        any state in timeline.states.items() { state.since == other }
+      }
+    }
+  }
 
   keeps_labels =
     item is some(new) and timeline.current() is some(current) and new.labels.is_same(current.labels)
@@ -216,6 +287,7 @@ internal fn write_timeline<K: Key + Owned + Copy, Labels: Owned + Copy + Same, V
     other => timeline.begin_state(version, other)
   }
 
+  prove if was_valid { has_states_logged(timeline, log, key) }
   not keeps_labels
 }
 
@@ -229,12 +301,15 @@ fn add_entry<K: Key + Owned + Copy>(edit log: SortedMap<Version, K>, version: Ve
 fn Journal.trim_history(edit self) {
   claim if (old self).is_valid() { @is_valid() and @keeps_views_of(old self) }
 
+  claim if (old self).is_valid() { @only_adds_current(old self) }
   claim @history_limit == old @history_limit and @version == old @version
   claim @keeps_latest((old self).remembered(), old @horizon)
 
   while @history.size > @history_limit {
     decreases @history.size
     invariant if (old self).is_valid() { @is_valid() and @keeps_views_of(old self) }
+
+    invariant if (old self).is_valid() { @only_adds_current(old self) }
 
     spec forgotten = old @history.size - @history.size
 
@@ -252,6 +327,7 @@ fn Journal.trim_history(edit self) {
 internal fn Journal.forget_oldest(edit self) {
   claim if (old self).is_valid() { @is_valid() and @keeps_views_of(old self) }
 
+  claim @only_adds_current(old self)
   claim @history.size == old @history.size - 1
     and @history_limit == old @history_limit
     and @version == old @version
@@ -265,6 +341,12 @@ internal fn Journal.forget_oldest(edit self) {
 
   prove if (old self).is_valid() {
     every other, each in @timelines { is_logged(each, @log, other) }
+  }
+
+  prove if (old self).is_valid() {
+    every _, each in @timelines {
+      each.written <= @version and each.is_erased_until(@last_erasure)
+    }
   }
 
   prove if (old self).is_valid() { @keeps_views_of(old self) }
@@ -285,6 +367,7 @@ fn forget_states<K: Key + Owned + Copy, Labels: Owned + Copy + Same, V: Owned + 
   }
 
   claim if was_valid { only_forgets(log, old log, horizon) }
+  claim timeline.only_adds_current(old timeline) and timeline.adds_no_erasure(old timeline)
   claim timeline.written == old timeline.written
     and identical(timeline.current(), (old timeline).current())
 
@@ -298,6 +381,7 @@ fn forget_states<K: Key + Owned + Copy, Labels: Owned + Copy + Same, V: Owned + 
     }
 
     invariant if was_valid { only_forgets(log, old log, horizon) }
+    invariant timeline.is_end_of(old timeline)
 
     invariant timeline.written == old timeline.written
       and identical(timeline.current(), (old timeline).current())
@@ -355,17 +439,54 @@ fn Journal.read_erasures<K, Labels, V, F: Filter of Labels>(
   filter: F,
   page_size: PageSize,
 ) -> Batch<K, V> {
+  spec erased = result.cursor.to_erased
+  claim result.changes.size <= page_size
+  claim result.cursor == Cursor { ..round, to_erased: erased }
+  claim if @is_valid() { @has_removals_until(result.changes, erased, round, filter) }
+  claim if @is_valid() {
+    (erased == round.to_erased and result.changes.is_empty())
+      or max(round.to, round.to_erased) < erased <= @version
+  }
+
+  claim if @is_valid() { result.has_more == (max(round.to, erased) < @last_erasure) }
+  claim if result.has_more { result.changes.size == page_size }
+
   var changes = List<Change<K, V>>()
   seen = max(round.to, round.to_erased)
   if @last_erasure <= seen { return Batch { changes, cursor: round, has_more: false } }
 
-  for entry in @log.iter().greater_than(seen).at_most(@last_erasure) {
+  unseen = @log.iter().greater_than(seen).at_most(@last_erasure)
+  spec span = Cursor { from: seen, at: seen, to: @last_erasure }
+  spec entries = unseen.entries()
+  prove if @is_valid() { @is_unread_log(entries, span) } by { finds_unread_log(self, span) }
+
+  spec var visited = 0
+  for entry in unseen {
+    invariant changes.size <= page_size
+    invariant if @is_valid() {
+      changes.size <= visited <= entries.size and identical(_rest.entries(), entries[visited..])
+    }
+
+    invariant if @is_valid() {
+      @has_removals_until(changes, reached(entries, visited, span), round, filter)
+    }
+
+    prove if @is_valid() { identical(entry, entries[visited]) }
+    prove if @is_valid() { @has_removals_until(changes, entry.key - 1, round, filter) } by {
+      skips_unerased(self, changes, reached(entries, visited, span), entry.key - 1, round, filter)
+    }
+
+    spec visited += 1
     if not @timelines[entry.value].is_withdrawn(round, entry.key, filter) { continue }
     if changes.size == page_size {
       return Batch { changes, cursor: Cursor { ..round, to_erased: entry.key - 1 }, has_more: true }
     }
 
     changes.push(:removed(entry.value))
+  }
+
+  prove if @is_valid() { @has_removals_until(changes, @last_erasure, round, filter) } by {
+    skips_unerased(self, changes, reached(entries, visited, span), @last_erasure, round, filter)
   }
 
   Batch { changes, cursor: Cursor { ..round, to_erased: @last_erasure }, has_more: false }
@@ -379,6 +500,21 @@ fn Journal.read_round<K, Labels, V, F: Filter of Labels>(
   room: Int,
   earlier: Earlier<F>?,
 ) -> Batch<K, V> {
+  require room >= 0
+
+  spec next = result.cursor
+  claim result.changes.size <= room
+  claim if @is_valid() {
+    @has_changes_until(result.changes, next.at, round, filter, earlier)
+  }
+
+  claim if @is_valid() {
+    is_later_in(next, round) and next.to_erased == round.to_erased
+  }
+
+  claim if @is_valid() and round.to <= @version { result.has_more == (next.at < @version) }
+  claim if @is_valid() and room > 0 { next.at > round.at or next.at == round.to }
+
   var changes = List<Change<K, V>>()
   unread = @log.iter().greater_than(round.at).at_most(round.to)
   spec entries = unread.entries()

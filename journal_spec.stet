@@ -37,11 +37,14 @@ pub spec fn Journal.timeline(self, key: K) -> Timeline<Labels, V> {
 pub spec fn Journal.is_valid(self) -> Bool {
   @log.is_valid()
     and @horizon <= @version
+    and @last_erasure <= @version
     and (every version: Version {
       if @log.get(version) is some(key) { version <= @version and @timelines.has(key) }
     })
     and (every key, timeline in @timelines {
-      is_logged(timeline, @log, key) and timeline.written <= @version
+      is_logged(timeline, @log, key)
+        and timeline.written <= @version
+        and timeline.is_erased_until(@last_erasure)
     })
     and @size == @timelines.entry_list().count(entry => entry.value.current() is not none)
     and (every version in @history.items() {
@@ -63,7 +66,19 @@ spec fn is_logged<K: Key + Owned + Copy, Labels: Owned + Copy + Same, V: Owned +
     and (every version: Version {
       if log.get(version) == key { timeline.can_be_due(version) }
     })
-    and every state in timeline.states.items() { log.get(state.since) == key }
+    and has_states_logged(timeline, log, key)
+}
+
+// The log has this key where each of its states began, and where each was erased.
+spec fn has_states_logged<K: Key + Owned + Copy, Labels: Owned + Copy + Same, V: Owned + Copy>(
+  timeline: Timeline<Labels, V>,
+  log: SortedMap<Version, K>,
+  key: K,
+) -> Bool {
+  every state in timeline.states.items() {
+    log.get(state.since) == key
+      and if state.erased is some(erased) { log.get(erased.version) == key }
+  }
 }
 
 // The log still has the entries of every other key.
@@ -105,7 +120,8 @@ pub spec fn Journal.keeps_views_of(self, before: Journal<K, Labels, V>) -> Bool 
   }
 }
 
-// A batch has the net change of each key that's due in its part of the round, once, and no others.
+// A batch has the net change of each key that's due in its part of the round, and the removal of
+// each that was read earlier in the round and erased since. It has them once, and no others.
 pub spec fn Journal.is_page_of<K, Labels, V, F: Filter of Labels>(
   self,
   batch: Batch<K, V>,
@@ -113,11 +129,53 @@ pub spec fn Journal.is_page_of<K, Labels, V, F: Filter of Labels>(
   filter: F,
   earlier: Earlier<F>?,
 ) -> Bool {
-  @has_changes_until(batch.changes, batch.cursor.at, round, filter, earlier)
-    and batch.cursor.to == round.to
-    and batch.cursor.from == (if batch.cursor.at == round.to { round.to } else { round.from })
-    and (batch.cursor.at > round.at or batch.cursor.at == round.to)
-    and batch.has_more == (batch.cursor.at < @version)
+  next = batch.cursor
+  (every i, change in batch.changes {
+    identical(
+      @timeline(change.key()).change_between(change.key(), round, next, filter, earlier),
+      some(change),
+    ) and every j in 0..i { batch.changes[j].key() != change.key() }
+  })
+    and (every key: K {
+      if @timeline(key).change_between(key, round, next, filter, earlier) is not none {
+        any change in batch.changes { change.key() == key }
+      }
+    })
+    and is_later_in(next, round)
+    and round.to_erased <= next.to_erased <= max(round.to_erased, @version)
+    and (next.at == round.at or @last_erasure <= max(next.to, next.to_erased))
+    and batch.has_more == (next.at < @version)
+}
+
+// `next` is no earlier in the same round, or is its end.
+pub spec fn is_later_in(next: Cursor, round: Cursor) -> Bool {
+  next.to == round.to
+    and next.at >= round.at
+    and if next.at == round.to {
+      next.from == round.to and next.from_erased == 0
+    } else {
+      next.from == round.from and next.from_erased == round.from_erased
+    }
+}
+
+// These remove each key that a client has to drop for the erasures up to `until`, once.
+spec fn Journal.has_removals_until<K, Labels, V, F: Filter of Labels>(
+  self,
+  changes: [Change<K, V>],
+  until: Int,
+  round: Cursor,
+  filter: F,
+) -> Bool {
+  (every i, change in changes {
+    change is :removed(_)
+      and @timeline(change.key()).is_withdrawn_by(round, until, filter)
+      and every j in 0..i { changes[j].key() != change.key() }
+  })
+    and every key: K {
+      if @timeline(key).is_withdrawn_by(round, until, filter) {
+        any change in changes { change.key() == key }
+      }
+    }
 }
 
 pub spec fn Journal.has_changes_until<K, Labels, V, F: Filter of Labels>(
@@ -142,6 +200,11 @@ pub spec fn Journal.has_changes_until<K, Labels, V, F: Filter of Labels>(
         any change in changes { change.key() == key }
       }
     }
+}
+
+// No key remembers an item that it didn't in `before`, apart from its current one.
+pub spec fn Journal.only_adds_current(self, before: Journal<K, Labels, V>) -> Bool {
+  every key: K { @timeline(key).only_adds_current(before.timeline(key)) }
 }
 
 pub spec fn Journal.has_same_items(self, before: Journal<K, Labels, V>, except: K) -> Bool {
@@ -195,4 +258,21 @@ proof fn skips_unlogged<K: Key + Owned + Copy, Labels: Owned + Copy + Same, V: O
   }
 
   claim journal.has_changes_until(changes, until, round, filter, earlier)
+}
+
+// No erasure is at a version that isn't in the log.
+proof fn skips_unerased<K: Key + Owned + Copy, Labels: Owned + Copy + Same, V: Owned + Copy + Same, F: Filter of Labels>(
+  journal: Journal<K, Labels, V>,
+  changes: [Change<K, V>],
+  done: Int,
+  until: Int,
+  round: Cursor,
+  filter: F,
+) {
+  require journal.is_valid() and journal.has_removals_until(changes, done, round, filter)
+  require done <= until and every version: Version {
+    if done < version <= until { not journal.log.has(version) }
+  }
+
+  claim journal.has_removals_until(changes, until, round, filter)
 }

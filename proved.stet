@@ -22,13 +22,13 @@ pub AnyOf is Filter {
 }
 
 // A restart is a restore with a history limit, but without the trip through bytes.
-pub type Step = put(Int, Item<Int, Int>) | remove(Int) | restart(Size) | read(PageSize)
+pub type Step = put(Int, Item<Int, Int>) | remove(Int) | erase(Int) | restart(Size) | read(PageSize)
 
 // A client sends only its token. The other two fields tell the proofs what that holds.
 type Client { token: Text? = none, issued: Version = 0, cursor: Cursor = start }
 
 spec fn Client.is_known_to(self, numbers: Numbers, filter: AnyOf) -> Bool {
-  @cursor.to <= @issued <= numbers.journal.version
+  @cursor.latest() <= @issued <= numbers.journal.version
     and if @token is some(token) {
       numbers.signer.is_token(token, @issued, @cursor, bytes.written(filter))
     } else {
@@ -91,6 +91,11 @@ pub fn client_is_always_right(history_limit: Size, filter: AnyOf, steps: [Step],
         plain.swap_remove(written)
         proof writes_keep_it_in_step(numbers.journal, before, key, cursor, filter, held)
       }
+      :erase(written) => {
+        numbers.erase(written)
+        plain.swap_remove(written)
+        proof writes_keep_it_in_step(numbers.journal, before, key, cursor, filter, held)
+      }
       :restart(limit) => {
         numbers = numbers.restarted(limit)
         proof writes_keep_it_in_step(numbers.journal, before, key, cursor, filter, held)
@@ -114,7 +119,7 @@ pub fn client_is_always_right(history_limit: Size, filter: AnyOf, steps: [Step],
 }
 
 // Takes the same steps, and returns false if the client is told of a key that has never matched its
-// filter, or is sent a value that the key never had while it matched.
+// filter, or is sent a value that the key hasn't had while it matched, since it was last erased.
 pub fn client_only_sees_its_view(
   history_limit: Size,
   filter: AnyOf,
@@ -123,7 +128,8 @@ pub fn client_only_sees_its_view(
 ) -> Bool {
   claim result
 
-  var numbers = Numbers.new(history_limit), client = Client {}, allowed = Set<Int>()
+  var numbers = Numbers.new(history_limit), client = Client {}
+  var allowed = Allowed { has_matched: false, values: Set() }
   for step in steps {
     // The client's token is still good, and no view has a value that isn't allowed.
     invariant numbers.is_valid() and client.is_known_to(numbers, filter)
@@ -135,9 +141,16 @@ pub fn client_only_sees_its_view(
     match step {
       :put(written, item) => {
         numbers.put(written, item.labels, item.value)
-        if written == key and filter.wanted.has(item.labels) { allowed.add(item.value) }
+        if written == key and filter.wanted.has(item.labels) {
+          allowed.has_matched = true
+          allowed.values.add(item.value)
+        }
       }
       :remove(written) => numbers.remove(written)
+      :erase(written) => {
+        numbers.erase(written)
+        if written == key { allowed.values.clear() }
+      }
       :restart(limit) => numbers = numbers.restarted(limit)
       :read(page_size) => if client.read(numbers, filter, page_size) is some(batch) {
         proof pages_only_show(numbers.journal, key, cursor, filter, allowed, batch)
@@ -153,9 +166,42 @@ pub fn client_only_sees_its_view(
   true
 }
 
+// Takes the same steps, and returns the collection and whether an item has been put at a key since
+// that key was last erased. If not, the collection doesn't remember it, so no save can hold it.
+pub fn erased_items_are_gone(
+  history_limit: Size,
+  steps: [Step],
+  key: Int,
+  item: Item<Int, Int>,
+) -> (Numbers, Bool) {
+  claim result.1 or not result.0.journal.timeline(key).remembers(item)
+
+  var numbers = Numbers.new(history_limit), was_put = false
+  for step in steps {
+    invariant numbers.is_valid()
+    invariant was_put or not numbers.journal.timeline(key).remembers(item)
+
+    match step {
+      :put(written, new) => {
+        numbers.put(written, new.labels, new.value)
+        if written == key and new == item { was_put = true }
+      }
+      :remove(written) => numbers.remove(written)
+      :erase(written) => {
+        numbers.erase(written)
+        if written == key { was_put = false }
+      }
+      :restart(limit) => numbers = numbers.restarted(limit)
+      :read(_) => {}
+    }
+  }
+
+  (numbers, was_put)
+}
+
 // A client reads a last page of any collection, and is away while the steps are taken. Returns true
-// if it then has to start over only if the deletions and changes of labels that it missed ever
-// outnumbered the history limit, and always if so, unless it had left before the first write.
+// if it then has to start over only if the deletions, erasures and changes of labels that it missed
+// ever outnumbered the history limit, and always if so, unless it had left before the first write.
 pub fn token_lasts_while_covered(
   take numbers: Numbers,
   token: Str?,
@@ -171,11 +217,9 @@ pub fn token_lasts_while_covered(
   if last.has_more { return true }
 
   left = numbers.journal.version
-  client = Client {
-    token: last.token,
-    issued: left,
-    cursor: Cursor { from: left, at: left, to: left },
-  }
+  cursor = numbers.signer.check(last.token, bytes.encode(filter)) else return false
+  client = Client { token: last.token, issued: left, cursor }
+  prove cursor.from == left and cursor.to == left
 
   var missed = 0, is_covered = true
   for step in steps {
@@ -189,6 +233,10 @@ pub fn token_lasts_while_covered(
         numbers.put(key, item.labels, item.value)
       }
       :remove(key) => if numbers.remove(key) { missed += 1 }
+      :erase(key) => {
+        if numbers.journal.has_values(key) { missed += 1 }
+        numbers.erase(key)
+      }
       :restart(limit) => numbers = numbers.restarted(limit)
       :read(_) => {}
     }
@@ -230,6 +278,23 @@ pub fn any_write_returns(edit numbers: Numbers, key: Int, item: Item<Int, Int>?)
   if item is some(new) { numbers.put(key, new.labels, new.value) } else { numbers.remove(key) }
 }
 
+pub fn any_erasure_returns(edit numbers: Numbers, key: Int) {
+  proved require numbers.is_valid() and numbers.journal.has_room()
+
+  claim terminates
+  claim never panics except [Journal.write, journal.write_timeline, Journal.forget_oldest]
+  claim never uses journal.write_timeline except [Journal.write]
+  claim before Journal<Int, Int, Int>.write(written, _, _) {
+    written.is_valid() and written.has_room()
+  }
+
+  claim before Journal<Int, Int, Int>.forget_oldest(trimmed) {
+    trimmed.is_valid() and trimmed.history_size() > 0
+  }
+
+  numbers.erase(key)
+}
+
 pub fn writing_is_safe(edit written: NumberJournal, key: Int, item: Item<Int, Int>?) {
   proved require written.is_valid() and written.has_room()
 
@@ -262,19 +327,23 @@ spec fn has_missed(removals: [Int], left: Int, missed: Int) -> Bool {
     and every i, version in removals { (version > left) == (i >= removals.size - missed) }
 }
 
-fn is_allowed(change: Change<Int, Int>, allowed: Set<Int>) -> Bool {
-  match change {
-    :added(_, value) | :updated(_, value) => allowed.has(value)
-    :removed(_) => not allowed.is_empty()
+// What a client may be told about a key.
+data Allowed { has_matched: Bool, values: Set<Int> }
+
+fn is_allowed(change: Change<Int, Int>, allowed: Allowed) -> Bool {
+  allowed.has_matched and match change {
+    :added(_, value) | :updated(_, value) => allowed.values.has(value)
+    :removed(_) => true
   }
 }
 
-// Wherever the key is in a view that can still be worked out, it has one of the allowed values.
-spec fn only_shows(journal: NumberJournal, key: Int, filter: AnyOf, allowed: Set<Int>) -> Bool {
+// Wherever the key is in a view that can still be worked out, it has an allowed value or none.
+spec fn only_shows(journal: NumberJournal, key: Int, filter: AnyOf, allowed: Allowed) -> Bool {
+  timeline = journal.timeline(key)
   every version: Int {
-    if journal.horizon <= version <= journal.version
-        and visible_value(journal.timeline(key).item_at(version), filter) is some(value) {
-      allowed.has(value)
+    if journal.horizon <= version <= journal.version and timeline.is_in_view(version, 0, filter) {
+      allowed.has_matched
+        and if timeline.item_at(version) is some(item) { allowed.values.has(item.value) }
     }
   }
 }
@@ -284,13 +353,17 @@ proof fn writes_only_show(
   before: NumberJournal,
   key: Int,
   filter: AnyOf,
-  allowed: Set<Int>,
-  allowed_before: Set<Int>,
+  allowed: Allowed,
+  allowed_before: Allowed,
 ) {
   require journal.is_valid() and journal.continues(before)
   require only_shows(before, key, filter, allowed_before)
-  require every value in allowed_before { allowed.has(value) }
-  require if visible_value(journal.get(key), filter) is some(value) { allowed.has(value) }
+  require allowed.has_matched or not allowed_before.has_matched
+  require not journal.has_values(key)
+    or every value in allowed_before.values { allowed.values.has(value) }
+  require if visible_value(journal.get(key), filter) is some(value) {
+    allowed.has_matched and allowed.values.has(value)
+  }
 
   claim only_shows(journal, key, filter, allowed)
 
@@ -302,7 +375,7 @@ proof fn pages_only_show(
   key: Int,
   cursor: Cursor,
   filter: AnyOf,
-  allowed: Set<Int>,
+  allowed: Allowed,
   batch: Batch<Int, Int>,
 ) {
   require journal.is_valid() and cursor.to <= journal.version and journal.can_answer(cursor)
@@ -342,7 +415,7 @@ spec fn is_in_step(
   filter: AnyOf,
   held: Int?,
 ) -> Bool {
-  cursor.to <= journal.version
+  cursor.latest() <= journal.version
     and (cursor.at < cursor.to or cursor.from == cursor.to)
     and if journal.can_answer(cursor) { holds(journal.timeline(key), cursor, filter, held) }
 }
@@ -406,14 +479,9 @@ proof fn reading_keeps_it(
   change: Change<Int, Int>?,
 ) {
   require timeline.is_valid() and holds(timeline, round, filter, held)
-  require next.to == round.to and next.at >= round.at
-  require next.from == if next.at == round.to { round.to } else { round.from }
-  require change
-    == if round.at < timeline.due_in(round) <= next.at {
-      timeline.change_in(key, round, filter, none)
-    } else {
-      none
-    }
+  require journal.is_later_in(next, round) and next.to_erased >= round.to_erased
+  require next.at == round.at or timeline.erased_at(round.to) <= next.to_erased
+  require change == timeline.change_between(key, round, next, filter, none)
 
   claim is_truthful(change, held) and holds(timeline, next, filter, applied(change, held))
   claim if timeline.written <= next.at and next.at == next.to {

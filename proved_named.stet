@@ -37,7 +37,7 @@ data Named { token: Text, bookmark: Bookmark, progress: Progress }
 spec fn Named.is_known_to(self, numbers: Numbers, name: Str) -> Bool {
   numbers.signer.is_named_token(@token, @bookmark, name)
     and @progress.is_in(@bookmark)
-    and @bookmark.cursor.to <= @bookmark.version <= numbers.journal.version
+    and @bookmark.cursor.latest() <= @bookmark.version <= numbers.journal.version
     and @bookmark.is_possible(@bookmark.version)
 }
 
@@ -140,7 +140,12 @@ pub fn any_named_token_is_answered(
 }
 
 // Each read may have any filter.
-pub type NamedStep = put(Int, Item<Int, Int>) | remove(Int) | restart(Size) | read(AnyOf, PageSize)
+pub type NamedStep =
+  | put(Int, Item<Int, Int>)
+  | remove(Int)
+  | erase(Int)
+  | restart(Size)
+  | read(AnyOf, PageSize)
 
 // Takes the steps with a collection, a plain map and a named client, and watches one key. Returns
 // false if the client is told something untrue about it, or after a last page holds anything but
@@ -170,6 +175,10 @@ pub fn named_client_is_always_right(
       }
       :remove(written) => {
         numbers.remove(written)
+        plain.swap_remove(written)
+      }
+      :erase(written) => {
+        numbers.erase(written)
         plain.swap_remove(written)
       }
       :restart(limit) => numbers = numbers.restarted(limit)
@@ -214,12 +223,12 @@ spec fn Progress.holds(self, timeline: Timeline<Int, Int>, held: Int?) -> Bool {
 spec fn is_orderly(cursor: Cursor) -> Bool { cursor.at < cursor.to or cursor.from == cursor.to }
 
 spec fn Progress.is_in_step(self, journal: NumberJournal, key: Int, held: Int?) -> Bool {
-  @cursor.to <= journal.version
+  @cursor.latest() <= journal.version
     and is_orderly(@cursor)
     and (if @earlier is some(before) {
       @cursor.from == 0
         and @cursor.at < @cursor.to
-        and before.cursor.to <= @cursor.to
+        and before.cursor.latest() <= @cursor.to
         and is_orderly(before.cursor)
     })
     and if @is_covered_by(journal) { @holds(journal.timeline(key), held) }
@@ -295,21 +304,11 @@ proof fn changing_keeps_it(
 
   require timeline.is_valid() and progress.earlier == before and progress.holds(timeline, held)
   require round.from == 0 and before.cursor.to <= round.to
-  require next.cursor.to == round.to
-    and next.cursor.at >= round.at
-    and next.filter == progress.filter
-  require if next.cursor.at == round.to {
-    next.cursor.from == round.to and next.earlier is none
-  } else {
-    next.cursor.from == 0 and next.earlier == before
-  }
-
-  require change
-    == if round.at < timeline.due_in(round) <= next.cursor.at {
-      timeline.change_in(key, round, progress.filter, before)
-    } else {
-      none
-    }
+  require journal.is_later_in(next.cursor, round) and next.cursor.to_erased >= round.to_erased
+  require next.cursor.at == round.at or timeline.erased_at(round.to) <= next.cursor.to_erased
+  require next.filter == progress.filter
+  require next.earlier == if next.cursor.at == round.to { none } else { some(before) }
+  require change == timeline.change_between(key, round, next.cursor, progress.filter, before)
 
   claim is_truthful(change, held) and next.holds(timeline, applied(change, held))
   claim if timeline.written <= next.cursor.at and next.cursor.at == round.to {
@@ -317,8 +316,8 @@ proof fn changing_keeps_it(
   }
 }
 
-// Takes the same steps, and returns false if a page has a value that the key never had while it
-// matched the filter of that request.
+// Takes the same steps, and returns false if a page has a value that the key hasn't had while it
+// matched the filter of that request, since it was last erased.
 pub fn named_client_only_sees_its_view(
   history_limit: Size,
   name: Str,
@@ -341,6 +340,10 @@ pub fn named_client_only_sees_its_view(
         if written == key { past.push(item) }
       }
       :remove(written) => numbers.remove(written)
+      :erase(written) => {
+        numbers.erase(written)
+        if written == key { past.clear() }
+      }
       :restart(limit) => numbers = numbers.restarted(limit)
       :read(filter, page_size) => {
         answer = read_named(numbers, name, client, filter, page_size)
@@ -392,7 +395,7 @@ proof fn writes_only_add(
   past_before: [Item<Int, Int>],
 ) {
   require journal.is_valid() and journal.continues(before) and only_has(before, key, past_before)
-  require every item in past_before { past.has(item) }
+  require not journal.has_values(key) or every item in past_before { past.has(item) }
   require if journal.get(key) is some(item) { past.has(item) }
 
   claim only_has(journal, key, past)

@@ -51,6 +51,7 @@ pub fn Timeline.begin_state(edit self, version: Version, take item: Item<Labels,
   claim @written == version and identical(@current(), old item)
   claim identical(@states.items(), old @states.items() + [State { since: version, item: old item }])
   claim @keeps_past_of(old self, version)
+  claim @only_adds_current(old self) and @adds_no_erasure(old self)
 
   // Most keys only ever have one state, and a first push would make room for four.
   state = State { since: version, item }
@@ -66,8 +67,13 @@ pub fn Timeline.overwrite(edit self, version: Version, take value: V) {
   claim @written == version and @states.size == old @states.size
   claim identical(@current()?.value, some(old value))
   claim identical(@current()?.labels, (old self).current()?.labels)
-  claim every i in 0..@states.size { @states[i].since == old @states[i].since }
+  claim every i, state in @states.items() {
+    was = old @states.items()[i]
+    state.since == was.since and identical(state.erased, was.erased)
+  }
+
   claim @keeps_past_of(old self, version)
+  claim @only_adds_current(old self) and @adds_no_erasure(old self)
 
   edit item = @states[@states.size - 1].item else panic("the key has a current item")
   item.value = value
@@ -80,7 +86,20 @@ pub fn Timeline.has_values(self) -> Bool { @states.any(state => state.item is no
 pub fn Timeline.erase_values(edit self) {
   require @current() is none
 
+  claim @is_erasure_of(old self)
+  claim not @has_values() and @current() is none
+  claim if (old self).is_valid() { @is_valid() and @keeps_labels_of(old self) }
+
   for i in 0..@states.size {
+    invariant @written == old @written and @states.size == old @states.size
+    invariant every j, state in @states.items() {
+      if j < i {
+        state.is_erasure_of(old @states.items()[j], @written)
+      } else {
+        identical(state, old @states.items()[j])
+      }
+    }
+
     edit state = @states[i]
     item = state.item.take() else continue
     state.erased = Box.of(Erased { labels: item.labels, version: @written })
@@ -154,6 +173,8 @@ fn Timeline.was_visible<Labels, V, F: Filter of Labels>(
   erased: Version,
   filter: F,
 ) -> Bool {
+  claim if @is_valid() { result == @is_in_view(version, erased, filter) }
+
   state = @state_at(version) else return false
   if state.erased is some(erasure) and erasure.version <= erased { return false }
 
@@ -204,6 +225,10 @@ pub fn Timeline.is_withdrawn<Labels, V, F: Filter of Labels>(
   version: Version,
   filter: F,
 ) -> Bool {
+  claim if @is_valid() and version > round.to_erased {
+    result == (@is_withdrawn_by(round, version, filter) and @erased_at(round.to) == version)
+  }
+
   state = @state_at(round.to) else return false
   erasure = state.erased else return false
   state.since <= round.at and erasure.version == version and filter.matches(erasure.labels)

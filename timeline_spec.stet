@@ -2,9 +2,81 @@
 part of timeline
 
 pub spec fn Timeline.is_valid(self) -> Bool {
-  (@current() is not none or @last_edit() is none) and every i, state in @states.items() {
-    0 < state.since <= @written and every j in 0..i { @states.items()[j].since < state.since }
+  (@current() is not none or @last_edit() is none)
+    and (every i, state in @states.items() {
+      0 < state.since <= @written and every j in 0..i { @states.items()[j].since < state.since }
+    })
+    and every i, state in @states.items() {
+      // An erasure is a later write that began a state.
+      if state.erased is some(erased) {
+        state.item is none
+          and i + 1 < @states.size
+          and @states.items()[i + 1].since
+            <= erased.version
+            <= @states.items()[@states.size - 1].since
+      }
+    }
+}
+
+// None of its states was erased after this version.
+pub spec fn Timeline.is_erased_until(self, version: Int) -> Bool {
+  every state in @states.items() {
+    if state.erased is some(erased) { erased.version <= version }
   }
+}
+
+// One of its states has this item.
+pub spec fn Timeline.remembers(self, item: Item<Labels, V>) -> Bool {
+  any state in @states.items() { identical(state.item, some(item)) }
+}
+
+// It remembers no item that `before` didn't, apart from its current one.
+pub spec fn Timeline.only_adds_current(self, before: Timeline<Labels, V>) -> Bool {
+  every state in @states.items() {
+    if state.item is some(item) { before.remembers(item) or identical(@current(), some(item)) }
+  }
+}
+
+// It has gained no erasure since it was `before`.
+pub spec fn Timeline.adds_no_erasure(self, before: Timeline<Labels, V>) -> Bool {
+  every version: Int {
+    if before.is_erased_until(version) { @is_erased_until(version) }
+  }
+}
+
+// It's `before` without some of its oldest states.
+pub spec fn Timeline.is_end_of(self, before: Timeline<Labels, V>) -> Bool {
+  dropped = before.states.size - @states.size
+  dropped >= 0 and identical(@states.items(), before.states.items()[dropped..])
+}
+
+// This timeline is `before` with each item replaced by its labels, and the latest write's version.
+pub spec fn Timeline.is_erasure_of(self, before: Timeline<Labels, V>) -> Bool {
+  @written == before.written
+    and @states.size == before.states.size
+    and every i, state in @states.items() {
+      state.is_erasure_of(before.states.items()[i], @written)
+    }
+}
+
+// Every view is as it was in `before`, except that the latest write has erased its item.
+pub spec fn Timeline.keeps_labels_of(self, before: Timeline<Labels, V>) -> Bool {
+  every version: Int {
+    @item_at(version) is none
+      and identical(@labels_at(version), before.labels_at(version))
+      and @began_at(version) == before.began_at(version)
+      and @erased_at(version)
+        == if before.item_at(version) is none { before.erased_at(version) } else { @written }
+  }
+}
+
+spec fn State.is_erasure_of(self, before: State<Labels, V>, version: Int) -> Bool {
+  item = before.item else return identical(self, before)
+  @since == before.since
+    and @item is none
+    and @erased is some(erased)
+    and identical(erased.labels, item.labels)
+    and erased.version == version
 }
 
 // One of its states began at this version, or it's the latest write.
@@ -103,8 +175,34 @@ pub spec fn Timeline.change_in<Labels, V, K: Owned + Copy, F: Filter of Labels>(
   }
 }
 
+// The key's change in a page that takes a client from `round` to `next`.
+pub spec fn Timeline.change_between<Labels, V, K: Owned + Copy, F: Filter of Labels>(
+  self,
+  key: K,
+  round: Cursor,
+  next: Cursor,
+  filter: F,
+  earlier: Earlier<F>?,
+) -> Change<K, V>? {
+  if @is_withdrawn_by(round, next.to_erased, filter) { return :removed(key) }
+
+  if round.at < @due_in(round) <= next.at { @change_in(key, round, filter, earlier) } else { none }
+}
+
+// A client has read this key in its round and holds it, and it had been erased by version `erased`.
+pub spec fn Timeline.is_withdrawn_by<Labels, V, F: Filter of Labels>(
+  self,
+  round: Cursor,
+  erased: Int,
+  filter: F,
+) -> Bool {
+  @began_at(round.to) <= round.at
+    and @is_in_view(round.to, round.to_erased, filter)
+    and 0 < @erased_at(round.to) <= erased
+}
+
 // The key had the same labels at this version as it did in `before`. It has the same value there
-// too, unless it's been edited since and still has those labels.
+// too, unless it's been edited since and still has those labels, or has just been erased.
 pub spec fn Timeline.keeps_item_at(self, before: Timeline<Labels, V>, version: Int) -> Bool {
   identical(@labels_at(version), before.labels_at(version))
     and (identical(@item_at(version), before.item_at(version))
@@ -115,7 +213,9 @@ pub spec fn Timeline.keeps_item_at(self, before: Timeline<Labels, V>, version: I
 pub spec fn Timeline.keeps_past_of(self, before: Timeline<Labels, V>, written: Int) -> Bool {
   every version: Int {
     if version < written {
-      @keeps_item_at(before, version) and @began_at(version) == before.began_at(version)
+      @keeps_item_at(before, version)
+        and @began_at(version) == before.began_at(version)
+        and @erased_at(version) == before.erased_at(version)
     }
   }
 }
@@ -126,6 +226,7 @@ pub spec fn Timeline.keeps_views_of(self, before: Timeline<Labels, V>, horizon: 
   every version: Int {
     if version >= horizon {
       identical(@item_at(version), before.item_at(version))
+        and identical(@erasure_at(version), before.erasure_at(version))
         and @has_same_start(before, version, horizon)
     }
   }
@@ -141,7 +242,10 @@ pub spec fn Timeline.continues(
 ) -> Bool {
   (every version: Int {
     if horizon <= version <= latest {
-      @keeps_item_at(before, version) and @has_same_start(before, version, horizon)
+      @keeps_item_at(before, version)
+        and @has_same_start(before, version, horizon)
+        and (@erased_at(version) == before.erased_at(version)
+          or (before.erased_at(version) == 0 and @erased_at(version) > latest))
     }
   })
     and (@current() is none

@@ -126,6 +126,18 @@ pub fn Signer.check(self, token: Str, filter: [u8]) -> Cursor? {
 }
 
 fn decode_payload(payload: [u8]) -> LongPayload? {
+  claim every short: ShortPayload {
+    if payload == bytes.written(short) { result == (short.0, short.1, short.2, short.3, 0, 0) }
+  }
+
+  claim every long: LongPayload {
+    if payload == bytes.written(long) { result == long }
+  }
+
+  // A list's first byte says how long it is.
+  prove if bytes.try_decode<ShortPayload>(payload) is not none { payload.first() != 0x66 }
+  prove every long: LongPayload { bytes.written(long).first() == 0x66 }
+
   (version, from, at, to) =
     bytes.try_decode<ShortPayload>(payload) else return bytes.try_decode<LongPayload>(payload)
   (version, from, at, to, 0, 0)
