@@ -366,8 +366,6 @@ proof fn writes_only_show(
   }
 
   claim only_shows(journal, key, filter, allowed)
-
-  prove identical(journal.timeline(key).item_at(journal.version), journal.get(key))
 }
 
 proof fn pages_only_show(

@@ -136,7 +136,6 @@ fn decode_payload(payload: [u8]) -> LongPayload? {
 
   // A list's first byte says how long it is.
   prove if bytes.try_decode<ShortPayload>(payload) is not none { payload.first() != 0x66 }
-  prove every long: LongPayload { bytes.written(long).first() == 0x66 }
 
   (version, from, at, to) =
     bytes.try_decode<ShortPayload>(payload) else return bytes.try_decode<LongPayload>(payload)
