@@ -178,6 +178,12 @@ test "erased keys leave nothing behind once they're forgotten" {
   expect journal.history.size == 2 and journal.timelines.size == 1 and journal.log.size == 3
 }
 
+test "erasures are refused if they don't fit the journal" {
+  var journal = three_red()
+  erased = Erased { labels: Color.red, version: 3 }
+  expect not journal.restore_erasures(Erasures { states: [(each<Version>(0, 1, 4), erased)] })
+}
+
 type Client { filter: Colors, cursor: Cursor = start, held: Map<Int, Int> = Map() }
 
 // Reads and applies one page, and returns its changes. If it has to start over, it returns none.
