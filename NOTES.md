@@ -34,6 +34,7 @@ None.
 - An empty text isn't the same as no token, and gets a demand to start over.
 - A token whose position is impossible is unrecognized, even if its signature is right.
 - If the types changed but the save holds nothing that they affect, its tokens go on working. A deleted or relabeled item that the history remembers counts as part of the save.
+- An erased item's key and labels count as part of the save too, and are upgraded with it.
 - A save in which an upgrade merges two keys, even deleted ones that are remembered, is a `BadSave`.
 - Raising the history limit at a restore doesn't revive tokens that had expired.
 - If an unchanged type alters a value as it's read, as a `from_stand_in` that trims its text does, clients start over. Rule 1 outranks rule 5 there.

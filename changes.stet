@@ -53,7 +53,8 @@ pub spec fn Collection.is_valid(self) -> Bool {
   @journal.is_valid() and @journal.history_size() <= @journal.history_limit and @signer.is_valid()
 }
 
-// An empty collection that remembers its latest `history_limit` deletions and changes of labels.
+// An empty collection that remembers its latest `history_limit` deletions, erasures and changes of
+// labels.
 pub fn Collection.new(history_limit: Size) -> Collection<K, V, F> uses Random {
   claim result.is_valid() and result.journal.history_limit == history_limit
 
@@ -231,7 +232,7 @@ type Unversioned<K: Key + Owned + Copy, Labels: Owned + Copy + Same, V: Owned + 
 Unversioned<K: Bytes<Anywhere>, Labels: Bytes<Anywhere>, V: Bytes<Anywhere>> is Bytes<Anywhere>
 
 // The whole collection as bytes, so that its tokens can outlive a restart. They include deleted
-// items and the secrets that sign tokens, so keep them from clients.
+// values that weren't erased, and the secrets that sign tokens, so keep them from clients.
 pub fn Collection.save<K: Bytes<Anywhere>, V: Bytes<Anywhere>, F: Filter of Bytes<Anywhere>>(
   self,
 ) -> List<u8> {

@@ -7,7 +7,7 @@ pub spec fn Journal.history_size(self) -> Int { @history.size }
 // so that lowering the code's limit breaks the proofs.
 pub spec fn Journal.has_room(self) -> Bool { @version < Int.max_value() and @log.size < 1 << 47 }
 
-// The versions of the deletions and changes of labels that are remembered, oldest first.
+// The versions of the deletions, erasures and changes of labels that are remembered, in order.
 pub spec fn Journal.remembered(self) -> [Int] { @history.items() }
 
 // The journal remembers as many of the latest of `removals` as its limit allows. Its horizon is at
@@ -18,7 +18,7 @@ pub spec fn Journal.keeps_latest(self, removals: [Int], horizon: Int) -> Bool {
     and @horizon == if excess == 0 { horizon } else { removals[excess - 1] }
 }
 
-// A write leaves the history alone, unless it's a deletion or a change of labels.
+// A write leaves the history alone, unless it's a deletion, an erasure or a change of labels.
 pub spec fn Journal.has_history_after(
   self,
   before: Journal<K, Labels, V>,
