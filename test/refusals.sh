@@ -1,0 +1,80 @@
+#!/bin/sh
+# Builds programs as a user would, and checks that just those with a type that isn't written whole
+# are refused.
+set -eu
+
+package=$PWD
+project=$(mktemp -d)
+trap 'rm -rf "$project"' EXIT
+cd "$project"
+
+cp "$package/package.stet" .
+stet add "$package" sync/changes >log 2>&1
+echo "  may use Random" >>package.stet
+
+cat >types.stet <<'END'
+import bytes { Anywhere, Bytes }
+import sync/changes { Filter }
+
+pub data Access { user: Int, projects: List<Text> = [] }
+
+pub Access is Bytes { skip projects }
+
+pub Access is Filter {
+  fn matches(self, labels: Text) -> Bool { @projects.has(labels) }
+}
+
+// A filter that holds any type.
+pub data Holding<T> { held: T }
+
+pub Holding<T: Bytes<Anywhere>> is Bytes<Anywhere>
+
+pub Holding<T> is Filter {
+  fn matches(self, _labels: Text) -> Bool { true }
+}
+END
+
+# Builds a program that makes one use of a type. It's never run, so it needs no real values.
+build() {
+  case $1 in
+    plain) body="_ = Collection<Int, Text, T>.new(10).changes_since(none, some_value(), 20)" ;;
+    named) body="_ = Collection<Int, Text, T>.new(10).changes_for(\"\", none, some_value(), 20)" ;;
+  esac
+
+  cat >main.stet <<END
+import bytes
+import sync/changes { Collection }
+import ./types { $(sed -En 's/^pub (data|type) ([A-Za-z0-9]*).*/\2,/p' types.stet | tr '\n' ' ')}
+
+type T = $2
+
+fn some_value() -> T { bytes.try_decode<T>([]) else panic("it's never run") }
+
+fn main() { $body }
+END
+  stet build --dev main.stet -o program >log 2>&1
+}
+
+status=0
+
+complain() {
+  echo "$1"
+  cat log
+  status=1
+}
+
+# refused USE TYPE CULPRIT: the message has to name the culprit, and say what to do.
+refused() {
+  if build "$1" "$2"; then
+    complain "$1 $2: it builds"
+  elif ! grep -q "types\.$3\` .*isn't written whole.*README" log; then
+    complain "$1 $2: the message doesn't explain $3"
+  fi
+}
+
+for use in plain named; do
+  refused $use Access Access
+  refused $use "Holding<List<Access>>" Access
+done
+
+exit $status
