@@ -1,7 +1,7 @@
 #!/bin/sh
 # Builds programs as a user would, and checks that just those with a type that isn't written whole
 # are refused.
-set -eu
+set -euf
 
 package=$PWD
 project=$(mktemp -d)
@@ -32,7 +32,30 @@ pub Holding<T: Bytes<Anywhere>> is Bytes<Anywhere>
 pub Holding<T> is Filter {
   fn matches(self, _labels: Text) -> Bool { true }
 }
+
+pub type Either<T> = plain(Int) | other(Text, T)
+pub type Distinct<T> = distinct T
+pub type Refined<T> = List<T> where it.size < 10
+
+pub data Wrapped<T> { held: T }
+
+pub Wrapped<T: Copy + Owned> is StandIn {
+  is_lossless = true
+  fn stand_in(self) -> T { @held }
+  fn from_stand_in(take held: T) -> Wrapped<T>? { Wrapped { held } }
+}
+
+pub data Upgraded<T> { held: T? }
+
+pub Upgraded<T: Bytes<Anywhere> + Copy> is Bytes<Anywhere> {
+  version = 2
+  fn upgrade(take old: Holding<T>) -> Upgraded<T> { Upgraded { held: old.held } }
+}
 END
+
+# Each way for one type to hold another, which goes in place of the @.
+holders='@ @? List<@> [@;2] (Int,@) Map<Int,@> Deque<@> SortedMap<Int,@> Box<@> Frozen<@>
+  Either<@> Distinct<@> Refined<@> Wrapped<@> Upgraded<@> List<Map<Text,Deque<Either<@>?>>>'
 
 # Builds a program that makes one use of a type. It's never run, so it needs no real values.
 build() {
@@ -43,6 +66,7 @@ build() {
 
   cat >main.stet <<END
 import bytes
+import sorted { SortedMap }
 import sync/changes { Collection }
 import ./types { $(sed -En 's/^pub (data|type) ([A-Za-z0-9]*).*/\2,/p' types.stet | tr '\n' ' ')}
 
@@ -72,9 +96,24 @@ refused() {
   fi
 }
 
+# builds USE TYPE
+builds() {
+  build "$1" "$2" || complain "$1 $2: it doesn't build"
+}
+
+# holding HOLDER TYPE
+holding() {
+  echo "Holding<$1>" | sed "s/@/$2/"
+}
+
 for use in plain named; do
   refused $use Access Access
   refused $use "Holding<List<Access>>" Access
+done
+
+for holder in $holders; do
+  builds plain "$(holding "$holder" Int)"
+  refused plain "$(holding "$holder" Access)" Access
 done
 
 exit $status
