@@ -8,7 +8,7 @@ None.
 2. A token that can't be answered correctly gets a demand to start over, and never a partial answer.
 3. Changes are net and truthful: I'm only told to add what I don't hold, and to update or remove what I do.
 4. I'm never told about an item that didn't match my filter, not even its key, and I'm never sent a value that an item only had outside my filter. Once my filter has changed, that means the new one, except that I'm told to remove what I hold.
-5. The deletion history never exceeds its limit, and I don't have to start over while it still covers my token, however often the server has restarted with the same types, unless a restart lost a write that my token saw. Nor does a named client when its filter changes, unless it's still reading the pages of the last change, or the filter's type skips a field.
+5. The deletion history never exceeds its limit, and I don't have to start over while it still covers my token, however often the server has restarted with the same types, unless a restart lost a write that my token saw. Nor does a named client when its filter changes, unless it's still reading the pages of the last change.
 6. A page never exceeds the size that I asked for, and paging ends once the writes stop.
 7. No token or run of writes can stop the server.
 8. Someone else's named token tells me nothing. It's unrecognized under any other name, and in a plain request.
@@ -46,4 +46,3 @@ None.
 - A named request accepts a plain token under any name, but only with the filter that it was issued for.
 - A named token holds one filter, or two between the pages of a change, and doesn't hold the name. Nothing is kept for each client.
 - A named token is unrecognized if a release would read its earlier filter differently or not at all, as after any upgrade of the filter's type.
-- If a filter's type skips a field, its named token works while the filter stays the same, and is unrecognized once it changes. The token can't carry that field, so it can't say what its client holds.

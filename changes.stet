@@ -14,6 +14,7 @@ import ./journal { Erasures, Journal }
 import ./same
 import ./tokens { Bookmark, Signer }
 import ./view { Cursor }
+import ./whole
 
 pub trait Filter = view.Filter
 pub trait Same = same.Same
@@ -123,6 +124,7 @@ pub fn Collection.changes_since(self, token: Str?, filter: F, page_size: PageSiz
       and @signer.is_token(page.token, @journal.version, expected.cursor, bytes.encode(filter))
   }
 
+  _ = whole.check_filter<F>
   encoded_filter = bytes.encode(filter)
   cursor = @cursor_of(token, encoded_filter) else return :start_over(:unrecognized)
   batch = @journal.read_page(cursor, filter, page_size) else return :start_over(:too_old)
@@ -186,6 +188,7 @@ pub fn Collection.changes_for<K, V, F: Copy>(
       )
   }
 
+  _ = whole.check_filter<F>
   bookmark = @bookmark_of(name, token, filter) else return :start_over(:unrecognized)
   earlier = filters.decode_earlier<F>(bookmark.earlier) else return :start_over(:unrecognized)
   batch = @journal.read_page(bookmark.cursor, filter, page_size, earlier)

@@ -10,8 +10,6 @@ type Versioned<F> = distinct F
 
 Versioned<F: Bytes<Anywhere>> is Bytes<Anywhere> { is_saved = true }
 
-const skips_a_field<F: Bytes<Anywhere>>: Bool = bytes.layout<F, Anywhere>.skips_a_field()
-
 // These are the bytes that a named token holds for a filter.
 pub spec fn spells<F: Copy + Bytes<Anywhere>>(written: [u8], filter: F) -> Bool {
   bytes.spells(written, Versioned<F>(filter))
@@ -22,10 +20,8 @@ pub fn encode<F: Copy + Bytes<Anywhere>>(filter: F) -> List<u8> {
 }
 
 // Returns none if the reader would run an upgrade, or fill in, drop or alter a field. Each of those
-// changes the bytes, except that a skipped field is never in them.
+// changes the bytes, since a filter is written whole.
 pub fn decode<F: Copy + Bytes<Anywhere>>(written: [u8]) -> F? {
-  if skips_a_field<F> { return none }
-
   filter = (try bytes.try_decode<Versioned<F>>(written)).value
   if encode(filter) == written { filter } else { none }
 }

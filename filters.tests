@@ -44,13 +44,3 @@ WiderScope is Bytes
 test "a filter is still read if its type has changed in a way that doesn't affect it" {
   expect decode<WiderScope>(encode(Scope.project("A"))) == :project("A")
 }
-
-data Indexed { projects: List<Text>, index: Set<Text> = Set() }
-
-Indexed is Bytes { skip index }
-
-test "a filter isn't read if it skips a field, at any depth" {
-  indexed: List<Indexed> = [Indexed { projects: ["A"], index: Set.of(["A"]) }]
-  expect decode<Indexed>(encode(indexed[0])) is none
-  expect decode<List<Indexed>>(encode(indexed)) is none
-}

@@ -222,23 +222,6 @@ test "a filter that borrows its text can change too" {
     == [:removed(1), :added(4, 40)]
 }
 
-data Indexed { wanted: List<Text>, index: Set<Text> = Set() }
-
-Indexed is Bytes { skip index }
-
-Indexed is Filter {
-  fn matches(self, labels: Text) -> Bool { @index.has(labels) }
-}
-
-fn indexed(project: Str) -> Indexed { Indexed { wanted: [project], index: Set.of(["{project}"]) } }
-
-test "a filter that skips a field keeps its token only until it changes" {
-  items = Collection<Int, Int, Indexed>.restore(four_items().save(), 10)
-  token = page_in(items.changes_for("ann", none, indexed("A"), 10)).token
-  expect page_in(items.changes_for("ann", token, indexed("A"), 10)).changes == []
-  expect items.changes_for("ann", token, indexed("B"), 10) == :start_over(:unrecognized)
-}
-
 // Clients keep tokens for months, so later releases have to read this one. It's from between the
 // pages of a change from A to B.
 test "a named token from the release that added them still works" {

@@ -1,0 +1,42 @@
+// Stops the build of a program that relies on a type's bytes, if they may leave something out.
+//
+// A token knows a filter by its bytes alone. No test at run time can find what isn't in them, since
+// two values that differ only there are written alike.
+import bytes { Anywhere, Bytes }
+import format { Declared, Layout, Written }
+
+// Naming this refuses a filter that isn't written whole.
+pub const check_filter<F: Bytes<Anywhere>>: () =
+  check(bytes.layout<F, Anywhere>, harm: "a token couldn't tell a change of this filter")
+
+fn check(layout: Layout, harm: Str) fails Refused {
+  var seen = Set<Int>()
+  check_written(layout.root, layout, edit seen, harm)
+}
+
+// This follows what's written today, since `layout.types` also has the earlier versions.
+// allow(may-not-terminate): It enters each declared type once, and only while a program is built.
+fn check_written(written: Written, layout: Layout, edit seen: Set<Int>, harm: Str) fails Refused {
+  match written {
+    :named(position) => if seen.add(position) {
+      declared = layout.types[position]
+      check_declared(declared, harm)
+      for part in declared.laid.parts() { check_written(part, layout, edit seen, harm) }
+    }
+    else => for part in written.parts() { check_written(part, layout, edit seen, harm) }
+  }
+}
+
+fn check_declared(declared: Declared, harm: Str) fails Refused {
+  (flaw, remedy) = match declared.laid {
+    :record(record) if record.skipped is [field, ..] =>
+      ("skips `{field}`", "Write that field too, or take it out of the type.")
+    else => return
+  }
+
+  fail Refused {
+    message: "`{declared.full_name.trim_prefix("./")}` {flaw}, so it isn't written whole, and "
+      + "{harm}. {remedy} If it's already in use, see \"Types that are written whole\" in the "
+      + "changes package's README.md.",
+  }
+}
