@@ -24,6 +24,19 @@ pub Access is Filter {
   fn matches(self, labels: Text) -> Bool { @projects.has(labels) }
 }
 
+pub data Viewer { shows_done: Bool, blocked: List<Text> = [] }
+
+pub Viewer is StandIn {
+  fn stand_in(self) -> Bool { @shows_done }
+  fn from_stand_in(take shows_done: Bool) -> Viewer? { Viewer { shows_done } }
+}
+
+pub Viewer is Filter {
+  fn matches(self, labels: Text) -> Bool {
+    not @blocked.has(labels) and (@shows_done or labels != "done")
+  }
+}
+
 // A filter that holds any type.
 pub data Holding<T> { held: T }
 
@@ -109,6 +122,7 @@ holding() {
 for use in plain named; do
   refused $use Access Access
   refused $use "Holding<List<Access>>" Access
+  refused $use Viewer Viewer
 done
 
 for holder in $holders; do
