@@ -9,11 +9,27 @@ trap 'rm -rf "$project"' EXIT
 cd "$project"
 
 cp "$package/package.stet" .
-stet add "$package" sync/changes >log 2>&1
+stet add "$package" sync/changes
 echo "  may use Random" >>package.stet
+
+# Someone else's package, whose type mustn't pass for one of Stet's own.
+mkdir mail
+cp "$package/package.stet" mail
+cat >mail/mail.stet <<'END'
+pub module
+
+pub data Domain { name: Text }
+
+pub Domain is StandIn {
+  fn stand_in(self) -> Text { @name.lower_ascii() }
+  fn from_stand_in(take name: Text) -> Domain? { Domain { name } }
+}
+END
+stet add ./mail acme/mail
 
 cat >types.stet <<'END'
 import bytes { Anywhere, Bytes }
+import json { Json }
 import sync/changes { Filter }
 
 pub data Access { user: Int, projects: List<Text> = [] }
@@ -64,6 +80,26 @@ pub Upgraded<T: Bytes<Anywhere> + Copy> is Bytes<Anywhere> {
   version = 2
   fn upgrade(take old: Holding<T>) -> Upgraded<T> { Upgraded { held: old.held } }
 }
+
+pub data Document<T> { held: T }
+
+pub Document<T: Json> is Json
+
+// Only its earlier version holds the type.
+pub data Replaced<T> {}
+
+pub Replaced<T: Bytes<Anywhere> + Copy> is Bytes<Anywhere> {
+  version = 2
+  fn upgrade(take _old: Holding<T>) -> Replaced<T> { Replaced {} }
+}
+
+// It's written as its text, which can't be looked into.
+pub data Code { text: Text }
+
+pub Code is Shown, FromText {
+  fn text(self) -> Text { @text }
+  fn read(text: Str) -> Code? { Code { text } }
+}
 END
 
 # Each way for one type to hold another, which goes in place of the @.
@@ -78,9 +114,17 @@ build() {
   esac
 
   cat >main.stet <<END
+import acme/mail
+import addr
+import bitset
 import bytes
-import sorted { SortedMap }
+import json
+import math
+import random
+import sorted { SortedMap, SortedSet }
 import sync/changes { Collection }
+import time
+import uuid
 import ./types { $(sed -En 's/^pub (data|type) ([A-Za-z0-9]*).*/\2,/p' types.stet | tr '\n' ' ')}
 
 type T = $2
@@ -104,7 +148,7 @@ complain() {
 refused() {
   if build "$1" "$2"; then
     complain "$1 $2: it builds"
-  elif ! grep -q "types\.$3\` .*isn't written whole.*README" log; then
+  elif ! grep -q "\.$3\` .*isn't written whole.*README" log; then
     complain "$1 $2: the message doesn't explain $3"
   fi
 }
@@ -128,6 +172,18 @@ done
 for holder in $holders; do
   builds plain "$(holding "$holder" Int)"
   refused plain "$(holding "$holder" Access)" Access
+  refused plain "$(holding "$holder" Viewer)" Viewer
+done
+
+refused plain "Holding<json.AsText<Document<Deque<Viewer>>>>" Viewer
+refused plain "Holding<mail.Domain>" Domain
+refused plain "Holding<(Replaced<Viewer>, Viewer)>" Viewer
+
+for trusted in "Replaced<Access>" "Replaced<Viewer>" Code "json.AsText<Document<Deque<Int>>>" \
+  "(time.Date, time.TimeOfDay, time.Timestamp, time.NanoDuration, uuid.Uuid, addr.Addr, i128)" \
+  "(SortedSet<Int>, Heap<Int>, bitset.BitSet, math.ExactSum, random.Rng, json.RawJson, json.Tree)"
+do
+  builds named "Holding<$trusted>"
 done
 
 exit $status
