@@ -20,9 +20,10 @@ fn check_written(written: Written, layout: Layout, edit seen: Set<Int>, harm: St
   match written {
     :named(position) => if seen.add(position) {
       declared = layout.types[position]
-      check_declared(declared, harm)
+      if not comes_with_stet(declared.full_name) { check_declared(declared, harm) }
       for part in declared.laid.parts() { check_written(part, layout, edit seen, harm) }
     }
+    :json_text(inner) => check(inner, harm)
     else => for part in written.parts() { check_written(part, layout, edit seen, harm) }
   }
 }
@@ -31,6 +32,10 @@ fn check_declared(declared: Declared, harm: Str) fails Refused {
   (flaw, remedy) = match declared.laid {
     :record(record) if record.skipped is [field, ..] =>
       ("skips `{field}`", "Write that field too, or take it out of the type.")
+    :stand_in(_, is_lossless) if not is_lossless => (
+      "has a stand-in that isn't declared lossless",
+      "Have its stand-in hold all of the value unchanged, and then say `is_lossless = true` there.",
+    )
     else => return
   }
 
@@ -39,4 +44,12 @@ fn check_declared(declared: Declared, harm: Str) fails Refused {
       + "{harm}. {remedy} If it's already in use, see \"Types that are written whole\" in the "
       + "changes package's README.md.",
   }
+}
+
+// Dates, queues and others of Stet's own types don't declare their stand-ins lossless, and a user
+// can't do it for them. Their names are like "std/time.Date" and "sorted/sorted.SortedSet<int>". A
+// program's are like "./main.Email", and an added package's have a scope: "acme/mail/mail.Email".
+fn comes_with_stet(full_name: Str) -> Bool {
+  (module, _) = full_name.cut('.')
+  module.starts_with("std/") or module.starts_with("extra/") or module.count("/") == 1
 }
