@@ -30,7 +30,7 @@ stet add ./mail acme/mail
 cat >types.stet <<'END'
 import bytes { Anywhere, Bytes }
 import json { Json }
-import sync/changes { Filter }
+import sync/changes { Filter, Same }
 
 pub data Access { user: Int, projects: List<Text> = [] }
 
@@ -51,6 +51,26 @@ pub Viewer is Filter {
   fn matches(self, labels: Text) -> Bool {
     not @blocked.has(labels) and (@shows_done or labels != "done")
   }
+}
+
+pub data Email { text: Text }
+
+pub Email is StandIn {
+  fn stand_in(self) -> Text { @text.lower_ascii() }
+  fn from_stand_in(take text: Text) -> Email? { Email { text } }
+}
+
+pub data Placed { project: Text, hidden: Bool = false }
+
+pub Placed is Bytes { skip hidden }
+
+// A filter for any type of labels.
+pub data Every<T> {}
+
+pub Every<T> is Bytes<Anywhere>
+
+pub Every<T: Owned + Copy + Same> is Filter {
+  fn matches(self, _labels: T) -> Bool { true }
 }
 
 // A filter that holds any type.
@@ -111,6 +131,10 @@ build() {
   case $1 in
     plain) body="_ = Collection<Int, Text, T>.new(10).changes_since(none, some_value(), 20)" ;;
     named) body="_ = Collection<Int, Text, T>.new(10).changes_for(\"\", none, some_value(), 20)" ;;
+    save_labels) body="_ = Collection<Int, Text, Every<T>>.new(10).save()" ;;
+    save_keys) body="_ = Collection<T, Text, Every<Int>>.new(10).save()" ;;
+    restore_labels) body="_ = Collection<Int, Text, Every<T>>.restore([], 10)" ;;
+    restore_keys) body="_ = Collection<T, Text, Every<Int>>.restore([], 10)" ;;
   esac
 
   cat >main.stet <<END
@@ -167,6 +191,12 @@ for use in plain named; do
   refused $use Access Access
   refused $use "Holding<List<Access>>" Access
   refused $use Viewer Viewer
+done
+
+for use in save restore; do
+  refused ${use}_labels Email Email
+  refused ${use}_keys Email Email
+  refused ${use}_labels Placed Placed
 done
 
 for holder in $holders; do
