@@ -129,12 +129,15 @@ holders='@ @? List<@> [@;2] (Int,@) Map<Int,@> Deque<@> SortedMap<Int,@> Box<@> 
 # Builds a program that makes one use of a type. It's never run, so it needs no real values.
 build() {
   case $1 in
-    plain) body="_ = Collection<Int, Text, T>.new(10).changes_since(none, some_value(), 20)" ;;
-    named) body="_ = Collection<Int, Text, T>.new(10).changes_for(\"\", none, some_value(), 20)" ;;
-    save_labels) body="_ = Collection<Int, Text, Every<T>>.new(10).save()" ;;
-    save_keys) body="_ = Collection<T, Text, Every<Int>>.new(10).save()" ;;
-    restore_labels) body="_ = Collection<Int, Text, Every<T>>.restore([], 10)" ;;
-    restore_keys) body="_ = Collection<T, Text, Every<Int>>.restore([], 10)" ;;
+    plain) body='_ = Collection<Int, Text, T>.new(10).changes_since(none, some_value(), 20)' ;;
+    named) body='_ = Collection<Int, Text, T>.new(10).changes_for("ann", none, some_value(), 20)' ;;
+    save_labels) body='_ = Collection<Int, Text, Every<T>>.new(10).save()' ;;
+    save_keys) body='_ = Collection<T, Text, Every<Int>>.new(10).save()' ;;
+    restore_labels) body='_ = Collection<Int, Text, Every<T>>.restore([], 10)' ;;
+    restore_keys) body='_ = Collection<T, Text, Every<Int>>.restore([], 10)' ;;
+    values) body='_ = Collection<Int, T, Every<Int>>.restore([], 10).save()' ;;
+    unsaved) body='_ = Collection<T, T, Every<T>>.new(10).changes_for("ann", none, Every {}, 20)' ;;
+    unasked) body='_ = Collection<Int, Text, T>.restore([], 10).save()' ;;
   esac
 
   cat >main.stet <<END
@@ -197,12 +200,35 @@ for use in save restore; do
   refused ${use}_labels Email Email
   refused ${use}_keys Email Email
   refused ${use}_labels Placed Placed
+  refused ${use}_keys Placed Placed
+done
+
+for flawed in Email Placed; do
+  builds values $flawed
+  builds unsaved $flawed
+  builds unasked "Holding<$flawed>"
+  builds restore_labels "Replaced<$flawed>"
+  builds restore_keys "Replaced<$flawed>"
 done
 
 for holder in $holders; do
   builds plain "$(holding "$holder" Int)"
   refused plain "$(holding "$holder" Access)" Access
   refused plain "$(holding "$holder" Viewer)" Viewer
+
+  builds restore_labels "$(holding "$holder" Int)"
+  refused save_labels "$(holding "$holder" Placed)" Placed
+  refused restore_labels "$(holding "$holder" Email)" Email
+done
+
+for holder in '@?' 'List<@>' '(Int,@)' 'Either<@>' 'Distinct<@>' 'Wrapped<@>' 'Upgraded<@>'; do
+  builds restore_keys "$(holding "$holder" Int)"
+  refused save_keys "$(holding "$holder" Email)" Email
+done
+
+for holder in 'Set<@>' 'Map<@,Int>'; do
+  refused plain "$(holding "$holder" Email)" Email
+  refused save_labels "$(holding "$holder" Email)" Email
 done
 
 refused plain "Holding<json.AsText<Document<Deque<Viewer>>>>" Viewer
