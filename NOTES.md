@@ -14,6 +14,7 @@ None.
 8. Someone else's named token tells me nothing. It's unrecognized under any other name, and in a plain request.
 9. Once I've erased a key, no value that it had until then is sent to a client or written to a new save, also after that save is restored.
 10. Erasing one key leaves every other item as it was.
+11. My program doesn't build if it asks for changes with a filter that isn't written whole, or saves or restores keys or labels that aren't. If it builds and its declarations are true, rules 1 and 4 hold for its types, also after a restart.
 
 ## Other rules
 - A change of labels counts against the history limit, as a deletion does, and an edit that keeps the labels doesn't. The limit is a count, and not an age.
@@ -37,6 +38,8 @@ None.
 - An erased item's key and labels count as part of the save too, and are upgraded with it.
 - A save in which an upgrade merges two keys, even deleted ones that are remembered, is a `BadSave`.
 - Raising the history limit at a restore doesn't revive tokens that had expired.
+- Stet's own types are those of std and of the libraries that come with it. A type from any other package has to be written whole, like one of mine.
+- A stand-in that's declared lossless is still refused if the type that it stands in with isn't written whole.
 - If an unchanged type alters a value as it's read, as a `from_stand_in` that trims its text does, clients start over. Rule 1 outranks rule 5 there.
 - A save doesn't describe its types, so a field that's added or dropped goes unnoticed if the bytes stay the same, as when a `bytes.Unknown` carries it through a rollback. The same goes for the filter in a named token.
 - While its filter stays the same, a named request gets the same changes as a plain one.

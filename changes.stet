@@ -239,6 +239,7 @@ Unversioned<K: Bytes<Anywhere>, Labels: Bytes<Anywhere>, V: Bytes<Anywhere>> is 
 pub fn Collection.save<K: Bytes<Anywhere>, V: Bytes<Anywhere>, F: Filter of Bytes<Anywhere>>(
   self,
 ) -> List<u8> {
+  _ = whole.check_saved<K, F.Labels>
   var saved = copy format_mark.bytes
   bytes.encode_to(@signer, edit saved)
   Collection<K, V, F>.encode_journal(@journal, edit saved)
@@ -285,6 +286,7 @@ pub fn Collection.restore<K: Bytes<Anywhere>, V: Bytes<Anywhere>, F: Filter of B
       }
   }
 
+  _ = whole.check_saved<K, F.Labels>
   contents = saved.slice(0, saved.size - checksum_size) else fail BadSave {}
   if sha256.sha256(contents)[..] != saved[contents.size..] { fail BadSave {} }
 

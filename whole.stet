@@ -1,13 +1,20 @@
 // Stops the build of a program that relies on a type's bytes, if they may leave something out.
 //
-// A token knows a filter by its bytes alone. No test at run time can find what isn't in them, since
-// two values that differ only there are written alike.
+// A token knows a filter by its bytes alone, and a save has nothing else of a key or labels. No
+// test at run time can find what isn't in them, since two values that differ only there are written
+// alike.
 import bytes { Anywhere, Bytes }
 import format { Declared, Layout, Written }
 
 // Naming this refuses a filter that isn't written whole.
 pub const check_filter<F: Bytes<Anywhere>>: () =
   check(bytes.layout<F, Anywhere>, harm: "a token couldn't tell a change of this filter")
+
+// Naming this refuses keys or labels that aren't.
+pub const check_saved<K: Bytes<Anywhere>, Labels: Bytes<Anywhere>>: () = {
+  check(bytes.layout<K, Anywhere>, harm: "a restore could alter these keys")
+  check(bytes.layout<Labels, Anywhere>, harm: "a restore could alter these labels")
+}
 
 fn check(layout: Layout, harm: Str) fails Refused {
   var seen = Set<Int>()
