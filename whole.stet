@@ -6,6 +6,13 @@
 import bytes { Anywhere, Bytes }
 import format { Declared, Layout, Written }
 
+// Dates, queues and some more of Stet's own types don't declare their stand-ins lossless, and a
+// user can't do it for them. Their full names begin with these, which Stet keeps for its own code.
+// They have to be listed, since a user's restricted folder has names like "mail/mail.Email".
+const stets_own = [
+  "std/", "client/", "extra/", "server/", "math/math.", "random/random.", "sorted/sorted.",
+]
+
 // Naming this refuses a filter that isn't written whole.
 pub const check_filter<F: Bytes<Anywhere>>: () =
   check(bytes.layout<F, Anywhere>, harm: "a token couldn't tell a change of this filter")
@@ -27,7 +34,8 @@ fn check_written(written: Written, layout: Layout, edit seen: Set<Int>, harm: St
   match written {
     :named(position) => if seen.add(position) {
       declared = layout.types[position]
-      if not comes_with_stet(declared.full_name) { check_declared(declared, harm) }
+      is_trusted = stets_own.any(prefix => declared.full_name.starts_with(prefix))
+      if not is_trusted { check_declared(declared, harm) }
       for part in declared.laid.parts() { check_written(part, layout, edit seen, harm) }
     }
     :json_text(inner) => check(inner, harm)
@@ -51,12 +59,4 @@ fn check_declared(declared: Declared, harm: Str) fails Refused {
       + "{harm}. {remedy} If it's already in use, see \"Types that are written whole\" in the "
       + "changes package's README.md.",
   }
-}
-
-// Dates, queues and others of Stet's own types don't declare their stand-ins lossless, and a user
-// can't do it for them. Their names are like "std/time.Date" and "sorted/sorted.SortedSet<int>". A
-// program's are like "./main.Email", and an added package's have a scope: "acme/mail/mail.Email".
-fn comes_with_stet(full_name: Str) -> Bool {
-  (module, _) = full_name.cut('.')
-  module.starts_with("std/") or module.starts_with("extra/") or module.count("/") == 1
 }

@@ -12,7 +12,7 @@ cp "$package/package.stet" .
 stet add "$package" sync/changes
 echo "  may use Random" >>package.stet
 
-# Someone else's package, whose type mustn't pass for one of Stet's own.
+# Someone else's package and a restricted folder, whose types mustn't pass for Stet's own.
 mkdir mail
 cp "$package/package.stet" mail
 cat >mail/mail.stet <<'END'
@@ -26,6 +26,9 @@ pub Domain is StandIn {
 }
 END
 stet add ./mail acme/mail
+mkdir post
+cp mail/mail.stet post/post.stet
+echo "folder post restricted" >>package.stet
 
 cat >types.stet <<'END'
 import bytes { Anywhere, Bytes }
@@ -147,6 +150,7 @@ import bitset
 import bytes
 import json
 import math
+import post
 import random
 import sorted { SortedMap, SortedSet }
 import sync/changes { Collection }
@@ -233,6 +237,7 @@ done
 
 refused plain "Holding<json.AsText<Document<Deque<Viewer>>>>" Viewer
 refused plain "Holding<mail.Domain>" Domain
+refused plain "Holding<post.Domain>" Domain
 refused plain "Holding<(Replaced<Viewer>, Viewer)>" Viewer
 
 for trusted in "Replaced<Access>" "Replaced<Viewer>" Code "json.AsText<Document<Deque<Int>>>" \
