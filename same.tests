@@ -1,7 +1,8 @@
 // Keeps labels and values for which `==` doesn't say whether a write changed anything.
 import bytes { Bytes }
+import json { RawJson }
 import sorted { SortedMap }
-import ./changes { Collection, Filter }
+import ./changes { Collection, Filter, Page }
 import ./helpers { Colors, only_red }
 
 // An item's owner is the first of the people on it.
@@ -43,6 +44,43 @@ test "edits of an item whose label is a NaN don't expire a token" {
   :page(first) = readings.changes_since(none, cold, 10) else panic("it has no token")
   readings.put(1, 0.0 / 0.0, 1)
   expect readings.changes_since(first.token, cold, 10) is :page(_)
+}
+
+fn raw(text: Str) -> RawJson { RawJson.read_json(text) else panic("it's JSON") }
+
+test "a raw JSON value is only sent again if more than its spacing has changed" {
+  var rows = Collection<Int, RawJson, Colors>.new(10)
+  rows.put(1, :red, raw(`["x y", 1]`))
+  :page(first) = rows.changes_since(none, only_red, 20) else panic("it has no token")
+
+  rows = Collection<Int, RawJson, Colors>.restore(rows.save(), 10)
+  for text in [`["x y", 1]`, "[\"x y\",\n1]"] {
+    rows.put(1, :red, raw(text))
+    expect rows.changes_since(first.token, only_red, 20)
+      is :page(Page { changes: [], has_more: false, .. })
+  }
+
+  rows.put(1, :red, raw(`["xy", 1]`))
+  expect rows.changes_since(first.token, only_red, 20) is :page(page)
+    and page.changes == [:updated(1, raw(`["xy", 1]`))]
+}
+
+data Tagged { tags: RawJson }
+data Everything is Bytes {}
+
+Everything is Filter {
+  fn matches(self, _labels: Tagged) -> Bool { true }
+}
+
+test "putting the same raw JSON labels again after a restore doesn't expire a token" {
+  var rows = Collection<Int, Int, Everything>.new(10)
+  for key in 1..=11 { rows.put(key, Tagged { tags: raw("[1, 2]") }, 0) }
+  :page(first) = rows.changes_since(none, Everything {}, 20) else panic("it has no token")
+
+  rows = Collection<Int, Int, Everything>.restore(rows.save(), 10)
+  for key in 1..=11 { rows.put(key, Tagged { tags: raw("[1, 2]") }, 0) }
+  expect rows.changes_since(first.token, Everything {}, 20)
+    is :page(Page { changes: [], has_more: false, .. })
 }
 
 // A float or a Set, inside each kind of type that can hold one.
