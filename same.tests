@@ -1,6 +1,7 @@
 // Keeps labels and values for which `==` doesn't say whether a write changed anything.
 import bytes { Bytes }
 import json { RawJson }
+import random
 import sorted { SortedMap }
 import ./changes { Collection, Filter, Page }
 import ./helpers { Colors, only_red }
@@ -83,7 +84,7 @@ test "putting the same raw JSON labels again after a restore doesn't expire a to
     is :page(Page { changes: [], has_more: false, .. })
 }
 
-// A float or a Set, inside each kind of type that can hold one.
+// A float, a Set or raw JSON, inside each kind of type that can hold one.
 type Sample =
   | number(F64)
   | narrow(F32)
@@ -100,6 +101,7 @@ type Sample =
   | frozen(Frozen<F64>)
   | meters(Meters)
   | lent(Gauge)
+  | raw(HeldJson)
 
 Sample is Bytes
 
@@ -111,6 +113,38 @@ type Gauge { level: F64 }
 
 Gauge is Bytes
 Gauge is Same { may read }
+
+type HeldJson =
+  | bare(RawJson)
+  | set(Set<RawJson>)
+  | map_key(Map<(Int, RawJson), Int>)
+  | map_value(Map<Int, RawJson>)
+  | sorted_map(SortedMap<Int, RawJson>)
+  | sequences(List<Deque<[RawJson; 1]>>)
+  | wrappers(Box<Frozen<Tagged?>>)
+  | as_text(json.AsText<RawJson>)
+  | lent(Attachment)
+
+type Attachment { body: RawJson }
+
+Attachment is Bytes
+Attachment is Same { may read }
+
+fn holders_of(value: RawJson) -> List<HeldJson> {
+  var sorted_map = SortedMap<Int, RawJson>.new()
+  _ = sorted_map.put(1, value)
+  [
+    :bare(value),
+    :set(Set.of([value])),
+    :map_key(Map.of_pairs([((1, value), 1)])),
+    :map_value(Map.of_pairs([(1, value)])),
+    :sorted_map(sorted_map),
+    :sequences([Deque.of([[value]])]),
+    :wrappers(Box.of(Frozen.of(some(Tagged { tags: value })))),
+    :as_text(json.AsText(value)),
+    :lent(Attachment { body: value }),
+  ]
+}
 
 fn samples() -> List<Sample> {
   var all: List<Sample> = [:optional(none), :record(Point { name: "other", x: 0.0 })]
@@ -141,6 +175,10 @@ fn samples() -> List<Sample> {
         :deque(Deque.of(numbers)),
       ])
     }
+  }
+
+  for text in [`["x y",1]`, `[ "x y", 1 ]`, `["xy", 1]`] {
+    all.append(holders_of(raw(text)).map(held => Sample.raw(held)))
   }
 
   all
@@ -204,5 +242,60 @@ test "a token outlives a restore with the same types, whatever the labels and va
     :page(first) = items.changes_since(none, filter, 10) else panic("it has no token")
     items = Collection<Int, Sample, WrittenAs>.restore(items.save(), 0)
     expect items.changes_since(first.token, filter, 10) is :page(page) and page.changes.is_empty()
+  }
+}
+
+test "putting a row again after a restore records nothing, whatever its labels and value hold" {
+  for sample in samples() {
+    var items = Collection<Int, Sample, WrittenAs>.new(0)
+    items.put(1, sample, sample)
+    items = Collection<Int, Sample, WrittenAs>.restore(items.save(), 0)
+    saved = items.save()
+    items.put(1, sample, sample)
+    expect items.save() == saved
+  }
+}
+
+// Some differ only inside a string or in how they're spelled, and some end in an escape.
+const json_values = [
+  `"a b"`,
+  `"ab"`,
+  `"a  b"`,
+  `"a\u0020b"`,
+  `"\" "`,
+  `"\""`,
+  `"\\"`,
+  `"\\ "`,
+  "1",
+  "1.0",
+  "null",
+]
+
+fn spaced(tokens: [Str], edit rng: random.Rng) -> RawJson {
+  var text = ""
+  for token in tokens { text.add("{token}{["", " ", "\t", "\r\n  "][rng.below(4)]}") }
+  raw(text)
+}
+
+test "raw JSON is sent again exactly when its tokens differ, however it's spaced" (seed: u64) {
+  var rng = random.new(seed), rows = Collection<Int, RawJson, Colors>.new(0)
+  var token: Text? = none, last = List<Str>()
+  name = json_values[rng.below(8)]
+  for _ in 0..50 {
+    tokens: List<Str> = if last.is_empty() or rng.below(2) == 0 {
+      ["\{", name, ":", "[", json_values[rng.below(json_values.size)], ",", "1", "]", "}"]
+    } else {
+      last
+    }
+
+    rows.put(1, :red, spaced(tokens, edit rng))
+    :page(page) = rows.changes_since(token, only_red, 10) else panic("it's only an edit")
+    expect page.changes.is_empty() == (tokens == last)
+
+    token = page.token
+    last = tokens
+    if rng.below(4) == 0 {
+      rows = Collection<Int, RawJson, Colors>.restore(rows.save(), 0)
+    }
   }
 }
