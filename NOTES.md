@@ -1,7 +1,8 @@
 # Notes
 
 ## Open questions about the spec
-None.
+- "Putting the same rows again after a restart sends clients nothing" can't hold for a value that isn't written whole, since a restore alters it and a client may be sent it that way. Rule 1 outranks it, so putting the whole value again is an update. Should such values be refused too?
+- "Spacing isn't a difference anywhere" stops at a type with private or skipped fields, which Stet doesn't let the package look into until it says `is Same { may read }`. Until then it's compared by its `==`, which sees spacing. Comparing its bytes would stop some programs from building. Is README.md's advice enough?
 
 ## Rules that must always hold
 1. A client that reads to the last page holds exactly the current view of its latest filter, whatever was written and however its filter changed on the way, and also across a release that changes the saved types.
@@ -15,6 +16,7 @@ None.
 9. Once I've erased a key, no value that it had until then is sent to a client or written to a new save, also after that save is restored.
 10. Erasing one key leaves every other item as it was.
 11. My program doesn't build if it asks for changes with a filter that isn't written whole, or saves or restores keys or labels that aren't. If it builds and its declarations are true, rules 1 and 4 hold for its types, also after a restart.
+12. Putting the same rows again after a restart sends clients nothing, apart from the two cases above.
 
 ## Other rules
 - A change of labels counts against the history limit, as a deletion does, and an edit that keeps the labels doesn't. The limit is a count, and not an age.
@@ -29,6 +31,7 @@ None.
 - A page that isn't the last may be short or empty. Only `has_more` says that a client is done.
 - An item that's edited while a client is paging may arrive with its new value, and then again as an update.
 - An item whose labels change but still match is sent as an update, and so is one that left the view and came back between two syncs.
+- Raw JSON that's spelled differently, as with `1.0` for `1`, an escape or another order of members, is a different label or value.
 - 0.0 and -0.0 are different labels or values, and every NaN is the same one.
 - A deleted item's last value stays in memory, and in saves, until the history forgets it or its key is erased.
 - A token is URL-safe text. It's signed but not encrypted, so a client can tell how many writes the collection has had, and if any were erasures while it was paging, which was the latest.

@@ -1,7 +1,9 @@
 // Decides whether a write changes anything.
 //
 // `==` won't do. It ignores the order of a Map or a Set and the sign of a zero, which filters and
-// clients can see, and it finds a NaN unequal to itself.
+// clients can see, and it finds a NaN unequal to itself. It also sees the spacing of raw JSON,
+// which a save drops.
+import json { RawJson }
 import sorted { SortedMap }
 import type_parts { Array }
 
@@ -15,6 +17,10 @@ F64 is Same {
 
 F32 is Same {
   fn is_same(self, other: Self) -> Bool { @bits() == other.bits() }
+}
+
+RawJson is Same {
+  fn is_same(self, other: Self) -> Bool { self == other or @json() == other.json() }
 }
 
 List<T: Same> is Same {
@@ -35,21 +41,21 @@ Deque<T: Same> is Same {
   }
 }
 
-// A key can't hold a float, a Map or a Set, so `==` is enough for keys.
-Set<K: Key> is Same {
+Set<K: Key + Same> is Same {
   fn is_same(self, other: Self) -> Bool {
-    @size == other.size and every i in 0..@size { @key_at(i) == other.key_at(i) }
+    @size == other.size and every i in 0..@size { @key_at(i).is_same(other.key_at(i)) }
   }
 }
 
-Map<K: Key, V: Same> is Same {
+Map<K: Key + Same, V: Same> is Same {
   fn is_same(self, other: Self) -> Bool {
     @size == other.size and every i in 0..@size {
-      @key_at(i) == other.key_at(i) and @value_at(i).is_same(other.value_at(i))
+      @key_at(i).is_same(other.key_at(i)) and @value_at(i).is_same(other.value_at(i))
     }
   }
 }
 
+// An ordered key can't hold a float, a Map, a Set or raw JSON, so looking it up is enough.
 SortedMap<K, V: Same> is Same {
   fn is_same(self, other: Self) -> Bool {
     @size == other.size
