@@ -116,25 +116,31 @@ pub fn Journal.erase(edit self, key: K) -> Bool {
   claim if (old self).is_valid() { @get(key) is none and @has_same_items(old self, except: key) }
   claim @history_limit == old @history_limit
     and (identical(self, old self) or @history_size() <= @history_limit)
-  claim if (old self).history_size() <= @history_limit {
+  claim if (old self).is_valid() and (old self).history_size() <= @history_limit {
     @has_history_after(old self, (old self).has_values(key))
   }
 
   claim if (old self).is_valid() { not @has_values(key) and @only_adds_current(old self) }
   claim if not (old self).has_values(key) { identical(self, old self) }
 
-  if not @has_values(key) { return false }
-
   had_item = @get(key) is not none
+  if not had_item and not @has_unerased(key) { return false }
+
   @write(key, none)
+  prove if (old self).is_valid() {
+    every version: Int {
+      @timeline(key).item_at(version) is none or @timeline(key).erased_at(version) == 0
+    }
+  }
+
   @erase_values(key)
   prove if (old self).is_valid() { @continues(old self) and @only_adds_current(old self) }
   @trim_history()
   had_item
 }
 
-pub fn Journal.has_values(self, key: K) -> Bool {
-  @timelines.get(key) is some(timeline) and timeline.has_values()
+pub fn Journal.has_unerased(self, key: K) -> Bool {
+  @timelines.get(key) is some(timeline) and timeline.has_unerased()
 }
 
 // The latest write has to be the one that deleted this key.
@@ -142,9 +148,8 @@ internal fn Journal.erase_values(edit self, key: K) {
   spec was_valid = (old self).is_valid() and (old self).timeline(key).written == old @version
   claim if was_valid { @is_valid() }
   claim if was_valid { @timeline(key).keeps_labels_of((old self).timeline(key)) }
-  claim not @has_values(key)
-    and @get(key) is none
-    and @timeline(key).written == (old self).timeline(key).written
+  claim if was_valid { not @has_values(key) }
+  claim @get(key) is none and @timeline(key).written == (old self).timeline(key).written
   claim every other: K {
     other == key or identical(@timeline(other), (old self).timeline(other))
   }

@@ -34,6 +34,10 @@ pub spec fn Journal.timeline(self, key: K) -> Timeline<Labels, V> {
   @timelines.get(key) else Timeline.new()
 }
 
+pub spec fn Journal.has_values(self, key: K) -> Bool {
+  @timelines.get(key) is some(timeline) and timeline.has_values()
+}
+
 pub spec fn Journal.is_valid(self) -> Bool {
   @log.is_valid()
     and @horizon <= @version

@@ -80,20 +80,40 @@ pub fn Timeline.overwrite(edit self, version: Version, take value: V) {
   @written = version
 }
 
-pub fn Timeline.has_values(self) -> Bool { @states.any(state => state.item is not none) }
+// The position after the last erased state. No value is left before it, so erasing a busy key
+// needn't pass over those states again.
+fn Timeline.unerased_start(self) -> Size {
+  claim result <= @states.size
+  claim if @is_valid() {
+    every i in 0..result { @states.items()[i].item is none }
+  }
+
+  for i in reverse 0..@states.size {
+    if @states[i].erased is not none { return i + 1 }
+  }
+
+  0
+}
+
+pub fn Timeline.has_unerased(self) -> Bool {
+  claim if @is_valid() or result { result == @has_values() }
+
+  any i in @unerased_start()..@states.size { @states[i].item is not none }
+}
 
 // Drops every value of a key that has just been deleted. That write is the erasure's version.
 pub fn Timeline.erase_values(edit self) {
   require @current() is none
 
-  claim @is_erasure_of(old self)
-  claim not @has_values() and @current() is none
+  claim @written == old @written and @current() is none
+  claim if (old self).is_valid() { @is_erasure_of(old self) and not @has_values() }
   claim if (old self).is_valid() { @is_valid() and @keeps_labels_of(old self) }
 
-  for i in 0..@states.size {
+  start = @unerased_start()
+  for i in start..@states.size {
     invariant @written == old @written and @states.size == old @states.size
     invariant every j, state in @states.items() {
-      if j < i {
+      if start <= j < i {
         state.is_erasure_of(old @states.items()[j], @written)
       } else {
         identical(state, old @states.items()[j])

@@ -7,9 +7,10 @@ pub spec fn Timeline.is_valid(self) -> Bool {
       0 < state.since <= @written and every j in 0..i { @states.items()[j].since < state.since }
     })
     and every i, state in @states.items() {
-      // An erasure is a later write that began a state.
+      // An erasure is a later write that began a state, and it took every earlier value too.
       if state.erased is some(erased) {
         state.item is none
+          and (every j in 0..i { @states.items()[j].item is none })
           and i + 1 < @states.size
           and @states.items()[i + 1].since
             <= erased.version
@@ -17,6 +18,8 @@ pub spec fn Timeline.is_valid(self) -> Bool {
       }
     }
 }
+
+pub spec fn Timeline.has_values(self) -> Bool { @states.any(state => state.item is not none) }
 
 // None of its states was erased after this version.
 pub spec fn Timeline.is_erased_until(self, version: Int) -> Bool {
