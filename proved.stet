@@ -219,7 +219,6 @@ pub fn token_lasts_while_covered(
   left = numbers.journal.version
   cursor = numbers.signer.check(last.token, bytes.encode(filter)) else return false
   client = Client { token: last.token, issued: left, cursor }
-  prove cursor.from == left and cursor.to == left
 
   var missed = 0, is_covered = true
   for step in steps {

@@ -328,8 +328,10 @@ pub fn named_client_only_sees_its_view(
 
   var numbers = Numbers.new(history_limit), client: Named? = none, past = List<Item<Int, Int>>()
   for step in steps {
-    // The client's token is still good, and no view has an item that wasn't put.
+    // The client's token is still good.
     invariant numbers.is_valid() and if client is some(named) { named.is_known_to(numbers, name) }
+
+    // No view has an item that wasn't put.
     invariant only_has(numbers.journal, key, past)
 
     spec before = numbers.journal
