@@ -1,7 +1,7 @@
 import codec
 import sim
 import tasks
-import ./helpers { Color, Colors, apply_strictly, not_blue, only_red }
+import ./helpers { Color, Colors, apply_strictly, not_blue, only_red, page_in }
 import ./view { Earlier, Version }
 
 type Fruit = Collection<Text, Int, Colors>
@@ -15,8 +15,7 @@ fn stocked(history_limit: Size = 10) -> Fruit {
 }
 
 fn red_page(fruit: Fruit, token: Str?, page_size: PageSize = 10) -> Page<Text, Int> {
-  :page(page) = fruit.changes_since(token, only_red, page_size) else panic("it has to start over")
-  page
+  page_in(fruit.changes_since(token, only_red, page_size))
 }
 
 test "a returning client gets the net changes to its view, and nothing about other items" {

@@ -3,7 +3,7 @@ import bytes { Bytes }
 import codec
 import random
 import ./changes { Answer, Change, Collection, Filter, Page, PageSize }
-import ./helpers { apply_strictly }
+import ./helpers { apply_strictly, page_in }
 
 data Projects is Bytes { wanted: List<Text> }
 
@@ -39,7 +39,7 @@ fn Client.ask(self, items: Items, page_size: PageSize = 10) -> Answer<Int, Text>
 }
 
 fn Client.read(edit self, items: Items, page_size: PageSize) -> Page<Int, Text> {
-  :page(page) = @ask(items, page_size) else panic("it has to start over")
+  page = page_in(@ask(items, page_size))
   apply_strictly(edit @held, page.changes)
   @token = page.token
   page

@@ -1,6 +1,7 @@
-// What the tests share: items that are labeled with a color, and a filter that picks some colors.
+// What the tests share: items that are labeled with a color, a filter that picks some colors, and
+// ways to read an answer.
 import bytes { Bytes }
-import ./view { Change, Filter }
+import ./changes { Answer, Change, Filter, Page }
 
 pub type Color = red | green | blue
 
@@ -14,6 +15,19 @@ pub Colors is Filter {
 
 pub const only_red = Colors { wanted: [:red] }
 pub const not_blue = Colors { wanted: [:red, :green] }
+
+// Fails the test if the answer is a demand to start over.
+pub fn page_in<K, V>(take answer: Answer<K, V>) -> Page<K, V> {
+  :page(page) = take answer else panic("it has to start over")
+  page
+}
+
+// Also fails it if there's more to read.
+pub fn last_page_in<K, V>(take answer: Answer<K, V>) -> Page<K, V> {
+  page = page_in(answer)
+  expect not page.has_more
+  page
+}
 
 // Applies a page as a strict client would, which fails the test on a change that isn't truthful.
 pub fn apply_strictly<K: Key + Owned + Copy, V: Owned + Copy>(

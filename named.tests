@@ -2,7 +2,7 @@
 import bytes { Bytes }
 import codec
 import ./changes { Answer, Change, Collection, Filter, Page, PageSize }
-import ./helpers { apply_strictly }
+import ./helpers { apply_strictly, page_in }
 
 data Projects is Bytes { wanted: List<Text> }
 
@@ -25,11 +25,6 @@ fn four_items(history_limit: Size = 10) -> Items {
   items.put(3, "B", 30)
   items.put(4, "C", 40)
   items
-}
-
-fn page_in(answer: Answer<Int, Int>) -> Page<Int, Int> {
-  :page(page) = answer else panic("it has to start over")
-  page
 }
 
 data Client { name: Text = "ann", token: Text? = none, held: Map<Int, Int> = Map() }

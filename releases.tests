@@ -3,6 +3,7 @@
 import bytes { Anywhere, Bytes }
 import random
 import ./changes { Collection, Filter, Same }
+import ./helpers { page_in }
 
 // One record, as the last release had it and as the next one might.
 data Original is Bytes { amount: u8, rank: u8 = 0 }
@@ -41,7 +42,7 @@ data Client { held: Map<List<u8>, List<u8>> = Map(), token: Text? = none }
 
 // Applies one page, and returns true if there's more to read.
 fn Client.read<T: Key + Owned + Copy + Same + Bytes<Anywhere>>(edit self, items: Items<T>) -> Bool {
-  :page(page) = items.changes_since(@token, NotZero<T> {}, 1) else panic("it has to start over")
+  page = page_in(items.changes_since(@token, NotZero<T> {}, 1))
   for change in page.changes {
     key = bytes.encode(change.key())
     match change {

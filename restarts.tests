@@ -4,7 +4,7 @@ import bytes
 import codec
 import random
 import ./changes { Collection, PageSize }
-import ./helpers { Color, Colors, apply_strictly, not_blue, only_red }
+import ./helpers { Color, Colors, apply_strictly, not_blue, only_red, page_in }
 import ./model { Model }
 import ./tokens { Bookmark }
 import ./view { Cursor, Version, start }
@@ -284,7 +284,7 @@ test "a client that keeps its filter gets the same pages, whenever it moves over
     answer = server.numbers.changes_for("ann", named, not_blue, page_size)
     match server.numbers.changes_since(plain, not_blue, page_size) {
       :page(expected) => {
-        :page(page) = answer else panic("only the named client has to start over")
+        page = page_in(answer)
         expect page.changes == expected.changes and page.has_more == expected.has_more
         plain = expected.token
         named = page.token

@@ -4,7 +4,7 @@ import json { RawJson }
 import random
 import sorted { SortedMap }
 import ./changes { Collection, Filter, Page }
-import ./helpers { Colors, only_red }
+import ./helpers { Colors, only_red, page_in }
 
 // An item's owner is the first of the people on it.
 data OwnedBy is Bytes { owner: Int }
@@ -22,7 +22,7 @@ Below is Filter {
 test "a write that only reorders a value is kept, and sent" {
   var playlists = Collection<Int, Set<Int>, Colors>.new(10)
   playlists.put(1, :red, Set.of([7, 8]))
-  :page(first) = playlists.changes_since(none, only_red, 10) else panic("it has no token")
+  first = page_in(playlists.changes_since(none, only_red, 10))
   playlists.put(1, :red, Set.of([8, 7]))
   expect playlists.get(1)?.keys() == [8, 7]
   expect playlists.changes_since(first.token, only_red, 10) is :page(page)
@@ -33,7 +33,7 @@ test "a write that only reorders a value is kept, and sent" {
 test "an item leaves a view when its labels are only reordered, and its new value isn't sent" {
   var notes = Collection<Int, Text, OwnedBy>.new(10)
   notes.put(1, Set.of([7, 8]), "for 7")
-  :page(first) = notes.changes_since(none, OwnedBy { owner: 7 }, 10) else panic("it has no token")
+  first = page_in(notes.changes_since(none, OwnedBy { owner: 7 }, 10))
   notes.put(1, Set.of([8, 7]), "for 8")
   expect notes.changes_since(first.token, OwnedBy { owner: 7 }, 10) is :page(page)
     and page.changes == [:removed(1)]
@@ -42,7 +42,7 @@ test "an item leaves a view when its labels are only reordered, and its new valu
 test "edits of an item whose label is a NaN don't expire a token" {
   var readings = Collection<Int, Int, Below>.new(0), cold = Below { limit: 5.0 }
   readings.put(1, 0.0 / 0.0, 0)
-  :page(first) = readings.changes_since(none, cold, 10) else panic("it has no token")
+  first = page_in(readings.changes_since(none, cold, 10))
   readings.put(1, 0.0 / 0.0, 1)
   expect readings.changes_since(first.token, cold, 10) is :page(_)
 }
@@ -52,7 +52,7 @@ fn raw(text: Str) -> RawJson { RawJson.read_json(text) else panic("it's JSON") }
 test "a raw JSON value is only sent again if more than its spacing has changed" {
   var rows = Collection<Int, RawJson, Colors>.new(10)
   rows.put(1, :red, raw(`["x y", 1]`))
-  :page(first) = rows.changes_since(none, only_red, 20) else panic("it has no token")
+  first = page_in(rows.changes_since(none, only_red, 20))
 
   rows = Collection<Int, RawJson, Colors>.restore(rows.save(), 10)
   for text in [`["x y", 1]`, "[\"x y\",\n1]"] {
@@ -76,7 +76,7 @@ Everything is Filter {
 test "putting the same raw JSON labels again after a restore doesn't expire a token" {
   var rows = Collection<Int, Int, Everything>.new(10)
   for key in 1..=11 { rows.put(key, Tagged { tags: raw("[1, 2]") }, 0) }
-  :page(first) = rows.changes_since(none, Everything {}, 20) else panic("it has no token")
+  first = page_in(rows.changes_since(none, Everything {}, 20))
 
   rows = Collection<Int, Int, Everything>.restore(rows.save(), 10)
   for key in 1..=11 { rows.put(key, Tagged { tags: raw("[1, 2]") }, 0) }
@@ -199,9 +199,9 @@ test "a new value is kept and sent exactly when it can be told from the old one"
     for after in all {
       var items = Collection<Int, Sample, Colors>.new(0)
       items.put(1, :red, before)
-      :page(first) = items.changes_since(none, only_red, 10) else panic("it has no token")
+      first = page_in(items.changes_since(none, only_red, 10))
       items.put(1, :red, after)
-      :page(page) = items.changes_since(first.token, only_red, 10) else panic("it's only an edit")
+      page = page_in(items.changes_since(first.token, only_red, 10))
 
       expect items.get(1) is some(kept) and are_alike(kept, after)
       if are_alike(before, after) {
@@ -220,9 +220,9 @@ test "new labels count as a change exactly when a filter can tell them from the 
       filter = WrittenAs { written: bytes.encode(before) }
       var items = Collection<Int, Int, WrittenAs>.new(1)
       items.put(1, before, 10)
-      :page(first) = items.changes_since(none, filter, 10) else panic("it has no token")
+      first = page_in(items.changes_since(none, filter, 10))
       items.put(1, after, 20)
-      :page(page) = items.changes_since(first.token, filter, 10) else panic("it's one removal")
+      page = page_in(items.changes_since(first.token, filter, 10))
 
       is_kept = are_alike(before, after)
       expect page.changes == [if is_kept { :updated(1, 20) } else { :removed(1) }]
@@ -239,7 +239,7 @@ test "a token outlives a restore with the same types, whatever the labels and va
     filter = WrittenAs { written: bytes.encode(sample) }
     var items = Collection<Int, Sample, WrittenAs>.new(0)
     items.put(1, sample, sample)
-    :page(first) = items.changes_since(none, filter, 10) else panic("it has no token")
+    first = page_in(items.changes_since(none, filter, 10))
     items = Collection<Int, Sample, WrittenAs>.restore(items.save(), 0)
     expect items.changes_since(first.token, filter, 10) is :page(page) and page.changes.is_empty()
   }
@@ -289,7 +289,7 @@ test "raw JSON is sent again exactly when its tokens differ, however it's spaced
     }
 
     rows.put(1, :red, spaced(tokens, edit rng))
-    :page(page) = rows.changes_since(token, only_red, 10) else panic("it's only an edit")
+    page = page_in(rows.changes_since(token, only_red, 10))
     expect page.changes.is_empty() == (tokens == last)
 
     token = page.token

@@ -1,8 +1,8 @@
 // Restores saves that were made with the user's earlier types, and sends tokens from that time.
-import bytes { Anywhere, Bytes }
+import bytes { Bytes }
 import codec
-import ./changes { BadSave, Change, Collection, Filter, Page, PageSize, Same }
-import ./helpers { Colors, only_red }
+import ./changes { BadSave, Change, Collection, Filter, Page }
+import ./helpers { Colors, only_red, page_in }
 
 // The first release kept dollars, and the second keeps cents.
 data PriceV1 is Bytes { amount: u16 }
@@ -63,16 +63,6 @@ test "an old save reads as if today's types had been written, however often it's
   }
 }
 
-fn page_of<K: Key + Owned + Copy, V: Owned + Copy + Same, F: Filter + Bytes<Anywhere>>(
-  items: Collection<K, V, F>,
-  token: Str?,
-  filter: F,
-  page_size: PageSize = 10,
-) -> Page<K, V> {
-  :page(page) = items.changes_since(token, filter, page_size) else panic("it has to start over")
-  page
-}
-
 type Dollars = Collection<Int, PriceV1, Colors>
 type Cents = Collection<Int, Price, Colors>
 
@@ -80,35 +70,38 @@ type Cents = Collection<Int, Price, Colors>
 fn synced_in_dollars() -> (List<u8>, Text) {
   var prices = Dollars.new(10)
   prices.put(1, :red, PriceV1 { amount: 5 })
-  (prices.save(), page_of(prices, none, only_red).token)
+  (prices.save(), page_in(prices.changes_since(none, only_red, 10)).token)
 }
 
 test "a client has to start over after an upgrade of the values" {
   (saved, token) = synced_in_dollars()
   prices = Cents.restore(saved, 10)
   expect prices.changes_since(token, only_red, 10) == :start_over(:unrecognized)
-  expect page_of(prices, none, only_red)
+  expect page_in(prices.changes_since(none, only_red, 10))
     is Page { changes: [:added(1, Price { amount: 500 })], has_more: false, .. }
 }
 
 test "later restores refuse a token from before an upgrade, and answer one from after it" {
   (saved, before) = synced_in_dollars()
   var prices = Cents.restore(saved, 10)
-  after = page_of(prices, none, only_red).token
+  after = page_in(prices.changes_since(none, only_red, 10)).token
   for _ in 0..2 { prices = Cents.restore(prices.save(), 10) }
   expect prices.changes_since(before, only_red, 10) == :start_over(:unrecognized)
-  expect page_of(prices, after, only_red) is Page { changes: [], has_more: false, .. }
+  expect page_in(prices.changes_since(after, only_red, 10))
+    is Page { changes: [], has_more: false, .. }
 
   prices.put(1, :red, Price { amount: 600 })
-  expect page_of(prices, after, only_red).changes == [:updated(1, Price { amount: 600 })]
+  expect page_in(prices.changes_since(after, only_red, 10)).changes
+    == [:updated(1, Price { amount: 600 })]
 }
 
 test "a rollback refuses a token from the upgraded server, and answers one from before it" {
   (saved, before) = synced_in_dollars()
-  after = page_of(Cents.restore(saved, 10), none, only_red).token
+  after = page_in(Cents.restore(saved, 10).changes_since(none, only_red, 10)).token
   prices = Dollars.restore(saved, 10)
   expect prices.changes_since(after, only_red, 10) == :start_over(:unrecognized)
-  expect page_of(prices, before, only_red) is Page { changes: [], has_more: false, .. }
+  expect page_in(prices.changes_since(before, only_red, 10))
+    is Page { changes: [], has_more: false, .. }
 }
 
 // The second release merges support into sales.
@@ -139,12 +132,13 @@ test "clients have to start over after an upgrade of the labels" {
   older.put(2, TeamV1 { name: "support" }, 20)
   merged = Collection<Int, Int, InTeam>.restore(older.save(), 10)
   for name in ["sales", "support"] {
-    token = page_of(older, none, InTeamV1 { name }).token
+    token = page_in(older.changes_since(none, InTeamV1 { name }, 10)).token
     expect merged.changes_since(token, InTeam { name }, 10) == :start_over(:unrecognized)
   }
 
-  expect page_of(merged, none, InTeam { name: "sales" }).changes == [:added(1, 10), :added(2, 20)]
-  expect page_of(merged, none, InTeam { name: "support" })
+  expect page_in(merged.changes_since(none, InTeam { name: "sales" }, 10)).changes
+    == [:added(1, 10), :added(2, 20)]
+  expect page_in(merged.changes_since(none, InTeam { name: "support" }, 10))
     is Page { changes: [], has_more: false, .. }
 }
 
@@ -164,10 +158,10 @@ data RatedBook is Bytes { title: Text, stars: Int = 3 }
 test "a client that's between pages has to start over after a field is added" {
   var older = Collection<Int, Book, Colors>.new(10)
   for key in 1..=3 { older.put(key, :red, Book { title: "part {key}" }) }
-  token = page_of(older, none, only_red, page_size: 2).token
+  token = page_in(older.changes_since(none, only_red, 2)).token
   rated = Collection<Int, RatedBook, Colors>.restore(older.save(), 10)
   expect rated.changes_since(token, only_red, 10) == :start_over(:unrecognized)
-  expect page_of(rated, none, only_red).changes
+  expect page_in(rated.changes_since(none, only_red, 10)).changes
     == [1, 2, 3].map(key => Change.added(key, RatedBook { title: "part {key}", stars: 3 }))
 }
 
@@ -182,7 +176,7 @@ Id is Bytes {
 test "a client has to start over after an upgrade of the keys" {
   var older = Collection<IdV1, Int, Colors>.new(10)
   for number in [10, 20] { older.put(IdV1 { number }, :red, 0) }
-  token = page_of(older, none, only_red).token
+  token = page_in(older.changes_since(none, only_red, 10)).token
   renumbered = Collection<Id, Int, Colors>.restore(older.save(), 10)
   expect renumbered.changes_since(token, only_red, 10) == :start_over(:unrecognized)
   expect renumbered.keys().map(id => id.number).sorted() == [1, 2]
@@ -205,7 +199,7 @@ Name is StandIn {
 test "a client has to start over if a type's own reader alters a value, though it's the same type" {
   var names = Collection<Int, Name, Colors>.new(10)
   names.put(1, :red, Name { text: "Ann " })
-  token = page_of(names, none, only_red).token
+  token = page_in(names.changes_since(none, only_red, 10)).token
   names = Collection<Int, Name, Colors>.restore(names.save(), 10)
   expect names.get(1) == Name { text: "Ann" }
   expect names.changes_since(token, only_red, 10) == :start_over(:unrecognized)
@@ -214,9 +208,10 @@ test "a client has to start over if a type's own reader alters a value, though i
 test "a type that has an upgrade keeps its tokens if none was needed, whatever the limit" {
   var prices = Cents.new(10)
   prices.put(1, :red, Price { amount: 500 })
-  token = page_of(prices, none, only_red).token
+  token = page_in(prices.changes_since(none, only_red, 10)).token
   for limit in [0, 10] { prices = Cents.restore(prices.save(), Size(limit)) }
-  expect page_of(prices, token, only_red) is Page { changes: [], has_more: false, .. }
+  expect page_in(prices.changes_since(token, only_red, 10))
+    is Page { changes: [], has_more: false, .. }
 }
 
 // Two earlier releases of this package saved one item at 500 cents, and both issued this token.
@@ -240,7 +235,7 @@ test "a save from the first release, which has no versions, is read as today's t
   for _ in 0..2 {
     prices = Collection<Int, Price, Colors>.restore(saved, 10)
     expect prices.get(1) == Price { amount: 500 }
-    expect page_of(prices, earlier_token, only_red).changes.is_empty()
+    expect page_in(prices.changes_since(earlier_token, only_red, 10)).changes.is_empty()
     saved = prices.save()
   }
 }
@@ -258,5 +253,5 @@ test "a save from the release that began to write versions still works" {
     + "9bLl5hNuwzM="
   prices = Collection<Int, Price, Colors>.restore(earlier_save(text), 10)
   expect prices.get(1) == Price { amount: 500 }
-  expect page_of(prices, earlier_token, only_red).changes.is_empty()
+  expect page_in(prices.changes_since(earlier_token, only_red, 10)).changes.is_empty()
 }

@@ -4,13 +4,8 @@ import codec
 import sorted { SortedSet }
 import time { Date }
 import uuid { Uuid }
-import ./changes { Answer, Collection, Filter, Page }
-
-fn last_page<K, V>(take answer: Answer<K, V>) -> Page<K, V> {
-  :page(page) = take answer else panic("it has to start over")
-  expect not page.has_more
-  page
-}
+import ./changes { Collection, Filter }
+import ./helpers { last_page_in }
 
 data Access is Bytes { user: Int, projects: List<Text> }
 
@@ -23,11 +18,11 @@ test "a change to any field of a filter is noticed" {
   items.put(1, "A", "milk")
   items.put(3, "B", "rent")
   before = Access { user: 17, projects: ["A"] }
-  named = last_page(items.changes_for("ann", none, before, 20)).token
-  plain = last_page(items.changes_since(none, before, 20)).token
+  named = last_page_in(items.changes_for("ann", none, before, 20)).token
+  plain = last_page_in(items.changes_since(none, before, 20)).token
 
   after = Access { user: 17, projects: ["B"] }
-  expect last_page(items.changes_for("ann", named, after, 20)).changes
+  expect last_page_in(items.changes_for("ann", named, after, 20)).changes
     == [:removed(1), :added(3, "rent")]
   expect items.changes_since(plain, after, 20) == :start_over(:unrecognized)
 }
@@ -54,11 +49,12 @@ test "a filter whose stand-in is lossless can change, and its client hears of no
   items.put(2, "hr", "salary")
   items.put(3, "done", "rent")
   before = Viewer { shows_done: false, blocked: ["hr"] }
-  first = last_page(items.changes_for("ann", none, before, 20))
+  first = last_page_in(items.changes_for("ann", none, before, 20))
   expect first.changes == [:added(1, "milk")]
 
   after = Viewer { ..before, shows_done: true }
-  expect last_page(items.changes_for("ann", first.token, after, 20)).changes == [:added(3, "rent")]
+  expect last_page_in(items.changes_for("ann", first.token, after, 20)).changes
+    == [:added(3, "rent")]
 }
 
 data Email { text: Text }
@@ -77,7 +73,7 @@ Mine is Filter {
 test "labels needn't be written whole if they're never saved" {
   var items = Collection<Int, Text, Mine>.new(10)
   items.put(1, Email { text: "Ann@x.org" }, "milk")
-  expect last_page(items.changes_since(none, Mine { address: "Ann@x.org" }, 20)).changes
+  expect last_page_in(items.changes_since(none, Mine { address: "Ann@x.org" }, 20)).changes
     == [:added(1, "milk")]
 }
 
@@ -103,11 +99,11 @@ test "Stet's own types can be saved and filtered by, and a value comes back as i
     Dated { due: day, people: SortedSet.of([8, 7]) },
     Task { title: "milk", word_count: 1 },
   )
-  first = last_page(items.changes_for("ann", none, filter, 20))
+  first = last_page_in(items.changes_for("ann", none, filter, 20))
   expect first.changes.size == 1
 
   items = Collection<Uuid, Task, DueBy>.restore(items.save(), 10)
-  expect last_page(items.changes_for("ann", first.token, filter, 20)).changes == []
+  expect last_page_in(items.changes_for("ann", first.token, filter, 20)).changes == []
   expect items.get(id) == Task { title: "milk" }
 }
 
@@ -136,7 +132,7 @@ test "labels can be upgraded from a version that skipped a field, and clients st
   filter = VisibleIn { project: "A" }
   expect items.changes_since("gr-P9I-xdbHH4ULJg6bc22QBAQEB", filter, 20)
     == :start_over(:unrecognized)
-  expect last_page(items.changes_since(none, filter, 20)).changes == [:added(1, "milk")]
+  expect last_page_in(items.changes_since(none, filter, 20)).changes == [:added(1, "milk")]
 }
 
 data Address { text: Text }
@@ -161,10 +157,10 @@ test "labels can be upgraded from a stand-in that lost something, and put again 
   filter = SentTo { address: "Ann@x.org" }
   expect items.changes_since("UaWndiOWgFIp_n51OY2v3WQBAQEB", filter, 20)
     == :start_over(:unrecognized)
-  expect last_page(items.changes_since(none, filter, 20)).changes == []
+  expect last_page_in(items.changes_since(none, filter, 20)).changes == []
 
   items.put(1, Address { text: "Ann@x.org" }, "milk")
-  expect last_page(items.changes_since(none, filter, 20)).changes == [:added(1, "milk")]
+  expect last_page_in(items.changes_since(none, filter, 20)).changes == [:added(1, "milk")]
 }
 
 fn from_base64(text: Str) -> List<u8> { codec.from_base64(text) else panic("it's base64") }
