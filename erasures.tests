@@ -1,15 +1,8 @@
 // Erasing a key, as its clients and its saves see it. An item's label is its project.
-import bytes { Bytes }
 import codec
 import random
-import ./changes { Answer, Change, Collection, Filter, Page, PageSize }
-import ./helpers { apply_strictly, page_in }
-
-data Projects is Bytes { wanted: List<Text> }
-
-Projects is Filter {
-  fn matches(self, labels: Text) -> Bool { @wanted.has(labels) }
-}
+import ./changes { Change, Collection, Page }
+import ./projects { Client, Projects, projects, synced }
 
 type Items = Collection<Int, Text, Projects>
 type Changes = List<Change<Int, Text>>
@@ -22,53 +15,14 @@ fn three_items(history_limit: Size = 10) -> Items {
   items
 }
 
-// One that has a name makes named requests.
-data Client {
-  wanted: List<Text>,
-  name: Text? = none,
-  token: Text? = none,
-  held: Map<Int, Text> = Map(),
-}
-
-fn Client.ask(self, items: Items, page_size: PageSize = 10) -> Answer<Int, Text> {
-  filter = Projects { wanted: @wanted }
-  match @name {
-    some(name) => items.changes_for(name, @token, filter, page_size)
-    none => items.changes_since(@token, filter, page_size)
-  }
-}
-
-fn Client.read(edit self, items: Items, page_size: PageSize) -> Page<Int, Text> {
-  page = page_in(@ask(items, page_size))
-  apply_strictly(edit @held, page.changes)
-  @token = page.token
-  page
-}
-
-// All the changes up to the last page, by key.
-fn Client.sync(edit self, items: Items) -> Changes {
-  var changes = Changes()
-  loop {
-    page = @read(items, 10)
-    changes.extend(page.changes)
-    if not page.has_more { return changes.sorted_by(change => change.key()) }
-  }
-}
-
-fn synced(items: Items, project: Str, name: Str? = none) -> Client {
-  var client = Client { wanted: [project], name }
-  _ = client.sync(items)
-  client
-}
-
 test "an erased item is gone, and is removed from the clients that hold it" {
   var items = three_items(), ann = synced(items, "A"), bo = synced(items, "B")
   expect items.erase(2)
   expect items.size() == 2 and items.keys().sorted() == [1, 3] and items.get(2) is none
-  expect ann.sync(items) == [:removed(2)] and bo.sync(items) == []
+  expect ann.sync(items, "A") == [:removed(2)] and bo.sync(items, "B") == []
 
-  var newcomer = Client { wanted: ["A"] }
-  expect newcomer.sync(items) == [:added(1, "milk")]
+  var newcomer = Client<Text> {}
+  expect newcomer.sync(items, "A") == [:added(1, "milk")]
 }
 
 test "a new save doesn't hold an erased value, and nor does one after it's restored" {
@@ -79,7 +33,7 @@ test "a new save doesn't hold an erased value, and nor does one after it's resto
   expect saved.contains("milk") and saved.contains("rent") and not saved.contains("secret-one")
 
   items = Items.restore(saved, 10)
-  expect ann.sync(items) == [:removed(2)]
+  expect ann.sync(items, "A") == [:removed(2)]
   expect not items.save().contains("secret-one")
 }
 
@@ -89,7 +43,7 @@ test "the values from before each change of labels are erased too" {
   items.put(2, "C", "secret-three")
   items.erase(2)
   expect not items.save().contains("secret")
-  expect ann.sync(items) == [:removed(2)] and bo.sync(items) == []
+  expect ann.sync(items, "A") == [:removed(2)] and bo.sync(items, "B") == []
 }
 
 test "an item that was deleted earlier can be erased" {
@@ -98,16 +52,17 @@ test "an item that was deleted earlier can be erased" {
   expect items.save().contains("secret-one")
   expect not items.erase(2)
   expect not items.save().contains("secret-one")
-  expect ann.sync(items) == [:removed(2)]
-  expect ann.ask(items) is :page(Page { changes: [], has_more: false, .. })
+  expect ann.sync(items, "A") == [:removed(2)]
+  expect ann.ask(items, "A") is :page(Page { changes: [], has_more: false, .. })
 }
 
 test "an erased key can be used again" {
   var items = three_items(), ann = synced(items, "A"), absent = copy ann
   items.erase(2)
-  expect ann.sync(items) == [:removed(2)]
+  expect ann.sync(items, "A") == [:removed(2)]
   items.put(2, "A", "fresh")
-  expect ann.sync(items) == [:added(2, "fresh")] and absent.sync(items) == [:updated(2, "fresh")]
+  expect ann.sync(items, "A") == [:added(2, "fresh")]
+    and absent.sync(items, "A") == [:updated(2, "fresh")]
   expect items.save().contains("fresh") and not items.save().contains("secret-one")
 }
 
@@ -115,33 +70,32 @@ test "a change of filter only removes the erased items that the client holds" {
   var items = three_items(), cy = synced(items, "A", name: "cy")
   items.erase(2)
   items.erase(3)
-  cy.wanted = ["A", "B"]
-  expect cy.sync(items) == [:removed(2)]
+  expect cy.sync(items, "AB") == [:removed(2)]
 }
 
 test "an erasure counts once against the history limit, unless the key is unknown" {
   var items = three_items(history_limit: 1)
   ann = synced(items, "A")
   items.erase(2)
-  expect ann.ask(items) is :page(Page { changes: [:removed(2)], has_more: false, .. })
+  expect ann.ask(items, "A") is :page(Page { changes: [:removed(2)], has_more: false, .. })
 
   saved = items.save()
   expect not items.erase(9) and items.save() == saved
-  expect ann.ask(items) is :page(Page { changes: [:removed(2)], has_more: false, .. })
+  expect ann.ask(items, "A") is :page(Page { changes: [:removed(2)], has_more: false, .. })
 
   items.erase(3)
-  expect ann.ask(items) == :start_over(:too_old)
+  expect ann.ask(items, "A") == :start_over(:too_old)
 }
 
 test "a client that's between pages carries on, even across restores" {
-  var items = three_items(), ann = Client { wanted: ["A", "B"], name: each<Text?>(none, "ann") }
-  expect ann.read(items, 1).changes == [:added(1, "milk")]
+  var items = three_items(), ann = Client<Text> { name: each<Text?>(none, "ann") }
+  expect ann.read(items, "AB", 1).changes == [:added(1, "milk")]
   items.erase(1)
   items.erase(2)
 
   for changes in [Changes.filled(1, :removed(1)), [:added(3, "rent")], []] {
     items = Items.restore(items.save(), 10)
-    page = ann.read(items, 1)
+    page = ann.read(items, "AB", 1)
     expect page.changes == changes and page.has_more != changes.is_empty()
   }
 }
@@ -150,10 +104,10 @@ test "an older save brings an erased value back" {
   var items = three_items(), ann = synced(items, "A")
   older = items.save()
   items.erase(2)
-  _ = ann.sync(items)
+  _ = ann.sync(items, "A")
 
   items = Items.restore(older, 10)
-  expect items.get(2) == "secret-one" and ann.ask(items) == :start_over(:unrecognized)
+  expect items.get(2) == "secret-one" and ann.ask(items, "A") == :start_over(:unrecognized)
 }
 
 test "a value that's none isn't taken for an erased one" {
@@ -162,7 +116,7 @@ test "a value that's none isn't taken for an erased one" {
   items.erase(2)
 
   items = Collection<Int, Text?, Projects>.restore(items.save(), 10)
-  expect items.changes_since(none, Projects { wanted: ["A"] }, 10)
+  expect items.changes_since(none, projects("A"), 10)
     is :page(Page { changes: [:added(1, none)], .. })
 }
 
@@ -179,15 +133,15 @@ test "a save and tokens from the release that added erasures still work" {
     ("cy", "InKca8A8ACVtNLzf9YYNbITqoJavOdHm6OBIgQ1yYkFBQUKFYQq4Ffs2rUKB3wMABQIABQ"),
   )
 
-  var client = Client { wanted: ["A", "B"], name, token }
-  expect client.sync(items) == [:added(3, "rent")]
+  var client = Client<Text> { name, token }
+  expect client.sync(items, "AB") == [:added(3, "rent")]
 }
 
 // This needs no model. Each value is put once, and is looked for in the pages and the save's bytes.
 test "no erased value is sent or saved, and no other item changes" (seed: u64) {
   var rng = random.new(seed), items = Items.new(1000), current = Map<Int, Text>()
   var values = List.filled(5, List<Text>()), erased = Set<Text>()
-  var clients = [Client { wanted: ["A", "B"] }, Client { wanted: ["A"], name: "ann" }]
+  var clients = [Client<Text> {}, Client<Text> { name: "ann" }], filters = ["AB", "A"]
   for step in 0..150 {
     key = rng.below(values.size)
     match rng.below(12) {
@@ -208,13 +162,15 @@ test "no erased value is sent or saved, and no other item changes" (seed: u64) {
         items = Items.restore(saved, 1000)
       }
       else => {
-        edit client = clients[rng.below(2)]
-        page = client.read(items, 1)
+        who = rng.below(2)
+        page = clients[who].read(items, filters[who], 1)
         expect not page.changes.any(change => {
           change is :added(_, value) | :updated(_, value) and erased.has(value)
         })
 
-        if client.name is not none and not page.has_more { client.wanted = [["A", "B"][key % 2]] }
+        if clients[who].name is not none and not page.has_more {
+          filters[who] = ["A", "B"][key % 2]
+        }
       }
     }
 

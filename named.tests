@@ -1,22 +1,11 @@
 // Named requests, from clients whose filter is a list of projects.
 import bytes { Bytes }
 import codec
-import ./changes { Answer, Change, Collection, Filter, Page, PageSize }
-import ./helpers { apply_strictly, page_in }
-
-data Projects is Bytes { wanted: List<Text> }
-
-Projects is Filter {
-  fn matches(self, labels: Text) -> Bool { @wanted.has(labels) }
-}
-
-// Each project's name is one letter, so "AB" is projects A and B.
-fn projects(letters: Str) -> Projects {
-  Projects { wanted: letters.char_list().map(letter => "{letter}") }
-}
+import ./changes { Collection, Filter, Page }
+import ./helpers { page_in }
+import ./projects { Client, Projects, projects, synced }
 
 type Items = Collection<Int, Int, Projects>
-type Changes = List<Change<Int, Int>>
 
 fn four_items(history_limit: Size = 10) -> Items {
   var items = Items.new(history_limit)
@@ -27,38 +16,9 @@ fn four_items(history_limit: Size = 10) -> Items {
   items
 }
 
-data Client { name: Text = "ann", token: Text? = none, held: Map<Int, Int> = Map() }
-
-fn Client.ask(self, items: Items, letters: Str, page_size: PageSize = 10) -> Answer<Int, Int> {
-  items.changes_for(@name, @token, projects(letters), page_size)
-}
-
-fn Client.read(edit self, items: Items, letters: Str, page_size: PageSize) -> Page<Int, Int> {
-  page = page_in(@ask(items, letters, page_size))
-  apply_strictly(edit @held, page.changes)
-  @token = page.token
-  page
-}
-
-// All the changes up to the last page, by key.
-fn Client.sync(edit self, items: Items, letters: Str) -> Changes {
-  var changes = Changes()
-  loop {
-    page = @read(items, letters, 10)
-    changes.extend(page.changes)
-    if not page.has_more { return changes.sorted_by(change => change.key()) }
-  }
-}
-
-fn synced(items: Items, letters: Str) -> Client {
-  var client = Client {}
-  _ = client.sync(items, letters)
-  client
-}
-
 test "a client is only sent the difference when it joins or leaves a project" {
   items = four_items()
-  var ann = synced(items, "A")
+  var ann = synced(items, "A", name: "ann")
   expect ann.sync(items, "AB") == [:added(2, 20), :added(3, 30)]
   expect ann.sync(items, "BA") == []
   expect ann.sync(items, "B") == [:removed(1)]
@@ -66,7 +26,7 @@ test "a client is only sent the difference when it joins or leaves a project" {
 }
 
 test "a client hears nothing new of a project that it has left" {
-  var items = four_items(), ann = synced(items, "AB")
+  var items = four_items(), ann = synced(items, "AB", name: "ann")
   items.put(1, "A", 11)
   items.put(2, "B", 21)
   items.put(5, "B", 50)
@@ -75,7 +35,7 @@ test "a client hears nothing new of a project that it has left" {
 }
 
 test "an item that moves along with the filter is an update" {
-  var items = four_items(), ann = synced(items, "A")
+  var items = four_items(), ann = synced(items, "A", name: "ann")
   items.put(1, "B", 12)
   items.put(4, "A", 40)
   expect ann.sync(items, "B") == [:updated(1, 12), :added(2, 20), :added(3, 30)]
@@ -83,7 +43,7 @@ test "an item that moves along with the filter is an update" {
 
 test "the filter can change between two pages of a first sync" {
   items = four_items()
-  var ann = Client {}
+  var ann = Client<Int> { name: "ann" }
   expect ann.read(items, "B", 1).changes == [:added(2, 20)]
 
   var again = copy ann
@@ -93,22 +53,26 @@ test "the filter can change between two pages of a first sync" {
 
 test "a named token is only good under its name" {
   items = four_items()
-  ann = synced(items, "A")
-  thief = Client { name: each("bo", "", "an", "ann ", "Ann"), token: ann.token }
+  ann = synced(items, "A", name: "ann")
+  thief = Client<Int> { name: each("bo", "", "an", "ann ", "Ann"), token: ann.token }
   expect thief.ask(items, each("A", "B")) == :start_over(:unrecognized)
   expect items.changes_since(ann.token, projects("A"), 10) == :start_over(:unrecognized)
 }
 
 test "a client can move over with a plain token and its filter" {
   items = four_items()
-  var cy = Client { name: "cy", token: page_in(items.changes_since(none, projects("A"), 10)).token }
+  var cy = Client<Int> {
+    name: "cy",
+    token: page_in(items.changes_since(none, projects("A"), 10)).token,
+  }
+
   expect cy.ask(items, "AB") == :start_over(:unrecognized)
   expect cy.read(items, "A", 10) is Page { changes: [], has_more: false, .. }
   expect cy.sync(items, "AB") == [:added(2, 20), :added(3, 30)]
 }
 
 test "the pages of a change can be repeated, and resumed after a restart and writes" {
-  var items = four_items(), ann = synced(items, "A")
+  var items = four_items(), ann = synced(items, "A", name: "ann")
   first = ann.ask(items, "B", page_size: 1)
   expect first == :page(ann.read(items, "B", 1)) and page_in(first).changes == [:removed(1)]
 
@@ -120,7 +84,7 @@ test "the pages of a change can be repeated, and resumed after a restart and wri
 }
 
 test "a change of filter neither expires a token nor revives one" {
-  var items = four_items(history_limit: 1), ann = synced(items, "A")
+  var items = four_items(history_limit: 1), ann = synced(items, "A", name: "ann")
   first = copy ann
   items.remove(4)
   expect ann.sync(items, "B") == [:removed(1), :added(2, 20), :added(3, 30)]
@@ -132,7 +96,7 @@ test "a change of filter neither expires a token nor revives one" {
 }
 
 test "a filter can't change again until the pages of its last change have been read" {
-  var items = four_items(), ann = synced(items, "A")
+  var items = four_items(), ann = synced(items, "A", name: "ann")
   expect ann.read(items, "B", 2).has_more
   expect ann.ask(items, each("A", "C")) == :start_over(:unrecognized)
 
@@ -143,7 +107,7 @@ test "a filter can't change again until the pages of its last change have been r
 
 test "a token doesn't grow as its filter goes on changing" {
   items = four_items()
-  var ann = synced(items, "A"), sizes = Set<Int>()
+  var ann = synced(items, "A", name: "ann"), sizes = Set<Int>()
   for _ in 0..50 {
     for letters in ["B", "C", "A"] {
       sizes.add(ann.read(items, letters, 1).token.size)
@@ -169,7 +133,7 @@ WithArchived is Filter {
 
 test "a named token is refused after an upgrade of the values, or a new field in the filter" {
   items = four_items()
-  var ann = synced(items, "A")
+  var ann = synced(items, "A", name: "ann")
   if each(false, true) { expect ann.read(items, "B", 1).has_more }
   saved = items.save()
   filter = projects(each("A", "B"))
@@ -200,7 +164,7 @@ test "a named token is refused after an upgrade of the filter, even one that kee
   items = four_items()
   upgraded = Collection<Int, Int, AllBut>.restore(items.save(), 10)
   filter = AllBut { wanted: projects(each("A", "BC")).wanted }
-  expect upgraded.changes_for("ann", synced(items, "A").token, filter, 10)
+  expect upgraded.changes_for("ann", synced(items, "A", name: "ann").token, filter, 10)
     == :start_over(:unrecognized)
 }
 
@@ -226,6 +190,6 @@ test "a named token from the release that added them still works" {
   token =
     "lSbcWtPlnnjmyO--ARiJPITqoJavOdHm6IKWrznRRoENcmFBQYNhCrgVrUICAgJGgQ1yYUFCg2EKuBWtQgIAAQ" + "I"
   items = Items.restore(codec.from_base64(saved) else panic("it's base64"), 10)
-  expect Client { token }.ask(items, "B")
+  expect Client<Int> { name: "ann", token }.ask(items, "B")
     is :page(Page { changes: [:added(2, 20)], has_more: false, .. })
 }
