@@ -260,9 +260,10 @@ test "a save and a token from the first release still work" {
     == [:removed("apple"), :updated("cherry", 3)]
 }
 
-shared port Shop = Server { write, answer, answer_for }
+shared port Shop = Server { write, answer }
 
-type Server { fruit: Fruit, expected: Map<Text, Int> = Map() }
+// `rows` is a plain copy of the items, to check the clients against.
+type Server { fruit: Fruit, rows: Map<Text, (Color, Int)> = Map() }
 
 fn Server.write(edit self, key: Str, color: Color?, value: Int) {
   match color {
@@ -271,22 +272,23 @@ fn Server.write(edit self, key: Str, color: Color?, value: Int) {
     none => @fruit.erase(key)
   }
 
-  if color == :red { @expected[key] = value } else { @expected.swap_remove(key) }
+  if color is some(labels) { @rows[key] = (labels, value) } else { @rows.swap_remove(key) }
 }
 
-// Also returns the view that a client should hold after a last page.
-fn Server.answer(self, token: Str?) -> (Answer<Text, Int>, Map<Text, Int>) {
-  (@fruit.changes_since(token, only_red, 2), @expected)
-}
-
-// Also returns the red items, which are all that the server can check a client against.
-fn Server.answer_for(
+// Also returns the view that the client should hold after a last page.
+fn Server.answer(
   self,
-  name: Str,
+  name: Str?,
   token: Str?,
   filter: Colors,
 ) -> (Answer<Text, Int>, Map<Text, Int>) {
-  (@fruit.changes_for(name, token, filter, 2), @expected)
+  answer = match name {
+    some(who) => @fruit.changes_for(who, token, filter, 2)
+    none => @fruit.changes_since(token, filter, 2)
+  }
+
+  visible = @rows.filter((_, row) => filter.wanted.has(row.0))
+  (answer, Map.of_pairs(visible.map((key, row) => (key, row.1))))
 }
 
 fn keep_writing() {
@@ -296,10 +298,11 @@ fn keep_writing() {
   }
 }
 
-fn keep_syncing() {
+// Syncs with each of the filters in turn. A client that has a name makes named requests.
+fn keep_syncing(name: Str?, filters: [Colors]) {
   var held = Map<Text, Int>(), token: Text? = none, syncs = 0
   while syncs < 8 {
-    (answer, expected) = Shop.answer(token)
+    (answer, expected) = Shop.answer(name, token, filters[syncs % filters.size])
     match answer {
       :page(page) => {
         apply_strictly(edit held, page.changes)
@@ -323,42 +326,15 @@ fn keep_syncing() {
 test "several tasks write and sync at the same time" with Shop = Server { fruit: Fruit.new(4) } {
   simulate(only: [], () => {
     _ = tasks.map([true, true, false, false, false], is_writer => {
-      if is_writer { keep_writing() } else { keep_syncing() }
+      if is_writer { keep_writing() } else { keep_syncing(none, [only_red]) }
     })
   })
-}
-
-// Each sync has the other filter from the last.
-fn keep_changing_filter(name: Str) {
-  var held = Map<Text, Int>(), token: Text? = none, syncs = 0
-  while syncs < 8 {
-    filter = if syncs % 2 == 0 { not_blue } else { only_red }
-    (answer, red) = Shop.answer_for(name, token, filter)
-    match answer {
-      :page(page) => {
-        apply_strictly(edit held, page.changes)
-        token = page.token
-        if not page.has_more {
-          expect red.all((key, value) => held.get(key) == value)
-          expect filter == not_blue or held == red
-          syncs += 1
-        }
-      }
-      :start_over(reason) => {
-        expect reason == :too_old
-        held.clear()
-        token = none
-      }
-    }
-
-    _ = tasks.sleep(Duration.from_ms(Sim.below(4)))
-  }
 }
 
 test "several tasks write and change filters at once" with Shop = Server { fruit: Fruit.new(4) } {
   simulate(only: [], () => {
     _ = tasks.map(["writer", "writer", "ann", "ann", "bo"], name => {
-      if name == "writer" { keep_writing() } else { keep_changing_filter(name) }
+      if name == "writer" { keep_writing() } else { keep_syncing(name, [not_blue, only_red]) }
     })
   })
 }
