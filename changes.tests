@@ -1,4 +1,3 @@
-import codec
 import sim
 import tasks
 import ./helpers { Color, Colors, apply_strictly, not_blue, only_red, page_in }
@@ -248,16 +247,6 @@ test "a save that's damaged, cut short or of other types is refused" {
   }
 
   expect Collection<Int, Int, Colors>.restore(saved, 10) fails BadSave {}
-}
-
-// Clients keep tokens for months, so later releases have to read both of these.
-test "a save and a token from the first release still work" {
-  saved = "gQd+oQJtD9iQWCBPty6HmR/odIrxKyzRHN/6aaFrAWGep5bW+b4t/DidagCHU04AbiaRkpquy+bo/PpkRWFwcGxl"
-    + "gv8JLT0DogKrHN6sAYKUkVCpAcAowAPgRmNoZXJyeYL/CS09BKECqxzerAKClJFQqQPAKMBoAUVhcHBsZQJGY2hl"
-    + "cnJ5A0VhcHBsZQRGY2hlcnJ5CgBBAwQB3xDZYlbMo1EuASS8kOWCzuq8BPx25qaRL85ihZUPQTQ="
-  fruit = Fruit.restore(codec.from_base64(saved) else panic("it's base64"), 10)
-  expect red_page(fruit, "t71WH_m-41OezwDAl2WIqmQCAgIC").changes
-    == [:removed("apple"), :updated("cherry", 3)]
 }
 
 shared port Shop = Server { write, answer }

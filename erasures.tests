@@ -1,5 +1,4 @@
 // Erasing a key, as its clients and its saves see it. An item's label is its project.
-import codec
 import random
 import ./changes { Change, Collection, Page }
 import ./projects { Client, Projects, projects, synced }
@@ -118,23 +117,6 @@ test "a value that's none isn't taken for an erased one" {
   items = Collection<Int, Text?, Projects>.restore(items.save(), 10)
   expect items.changes_since(none, projects("A"), 10)
     is :page(Page { changes: [:added(1, none)], .. })
-}
-
-// Clients keep tokens for months, so later releases have to read these. Each client had read 1 when
-// 1 and 2 were erased, and has since been told to remove it.
-test "a save and tokens from the release that added erasures still work" {
-  saved = "Y2hhbmdlcyAygQd+oQJtD9iQWCA47fZuWNLPacQdoa34LGw1Ftyf9vucomd0cUQ0Aqe1KwCHU04AbiaRkpqu"
-    + "y+bo/PpmAYL/CS09BKICqxzerAHgBOACgv8JLT0FogKrHN6sAuAF4AOC/wktPQOhAqsc3qwDgpSRUKlEcmVu"
-    + "dEFCagEBAgIDAwQBBQIKAEIEBQUBgS09YmIBglCp5uhBQQRiAoJQqeboQUEFM6XYLNcXn6ZPdXjGHEDHmJSu"
-    + "LVr38csX3IcbodMAP9I="
-  items = Items.restore(codec.from_base64(saved) else panic("it's base64"), 10)
-  (name, token) = each<(Text?, Text)>(
-    (none, "CvOwryzTmygDkDRFPP9ODmYFAAIDAAU"),
-    ("cy", "InKca8A8ACVtNLzf9YYNbITqoJavOdHm6OBIgQ1yYkFBQUKFYQq4Ffs2rUKB3wMABQIABQ"),
-  )
-
-  var client = Client<Text> { name, token }
-  expect client.sync(items, "AB") == [:added(3, "rent")]
 }
 
 // This needs no model. Each value is put once, and is looked for in the pages and the save's bytes.

@@ -1,6 +1,5 @@
 // Named requests, from clients whose filter is a list of projects.
 import bytes { Bytes }
-import codec
 import ./changes { Collection, Filter, Page }
 import ./helpers { page_in }
 import ./projects { Client, Projects, projects, synced }
@@ -179,17 +178,4 @@ test "a filter that borrows its text can change too" {
   token = page_in(items.changes_for("ann", none, Borrowed { project: "A" }, 10)).token
   expect page_in(items.changes_for("ann", token, Borrowed { project: "C" }, 10)).changes
     == [:removed(1), :added(4, 40)]
-}
-
-// Clients keep tokens for months, so later releases have to read this one. It's from between the
-// pages of a change from A to B.
-test "a named token from the release that added them still works" {
-  saved = "Y2hhbmdlcyAygQd+oQJtD9iQWCD+3YnOB5381K6PZc09MX070nOdlX5ZGNS824rIHYinaACHU04AbiaRkpquy+"
-    + "bo/PpkAYL/CS09AaECqxzerAGClJFQqQpBQQKC/wktPQKhAqsc3qwCgpSRUKkUQUJkAQECAgoAQAICteT1bjP6"
-    + "4KaVEpgx6hIGxtt5A3c1Mz0p0YG38JEa1nM="
-  token =
-    "lSbcWtPlnnjmyO--ARiJPITqoJavOdHm6IKWrznRRoENcmFBQYNhCrgVrUICAgJGgQ1yYUFCg2EKuBWtQgIAAQ" + "I"
-  items = Items.restore(codec.from_base64(saved) else panic("it's base64"), 10)
-  expect Client<Int> { name: "ann", token }.ask(items, "B")
-    is :page(Page { changes: [:added(2, 20)], has_more: false, .. })
 }

@@ -1,14 +1,13 @@
 // Restores saves that were made with the user's earlier types, and sends tokens from that time.
 import bytes { Bytes }
-import codec
 import ./changes { BadSave, Change, Collection, Filter, Page }
 import ./helpers { Colors, only_red, page_in }
 
-// The first release kept dollars, and the second keeps cents.
-data PriceV1 is Bytes { amount: u16 }
-data Price { amount: Int }
+// The user's prices were in dollars, and are now in cents.
+pub data PriceV1 is Bytes { amount: u16 }
+pub data Price { amount: Int }
 
-Price is Bytes {
+pub Price is Bytes {
   version = 2
   fn upgrade(take old: PriceV1) -> Price { Price { amount: Int(old.amount) * 100 } }
 }
@@ -104,7 +103,7 @@ test "a rollback refuses a token from the upgraded server, and answers one from 
     is Page { changes: [], has_more: false, .. }
 }
 
-// The second release merges support into sales.
+// The upgrade merges support into sales.
 data TeamV1 is Bytes { name: Text }
 data Team { name: Text }
 
@@ -212,46 +211,4 @@ test "a type that has an upgrade keeps its tokens if none was needed, whatever t
   for limit in [0, 10] { prices = Cents.restore(prices.save(), Size(limit)) }
   expect page_in(prices.changes_since(token, only_red, 10))
     is Page { changes: [], has_more: false, .. }
-}
-
-// Two earlier releases of this package saved one item at 500 cents, and both issued this token.
-const earlier_token = "wWOYjd0MZyx0xxi5mkHOTGQBAQEB"
-
-// These saves were made in a test, so their secret is the first that any test draws. This uses that
-// draw up, or a new secret couldn't be told from theirs.
-fn earlier_save(text: Str) -> List<u8> {
-  _ = Random.bytes(32)
-  codec.from_base64(text) else panic("it's base64")
-}
-
-fn first_release_save() -> List<u8> {
-  text = "gQd+oQJtD9iQWCA47fZuWNLPacQdoa34LGw1Ftyf9vucomd0cUQ0Aqe1KwCHU04AbiaRkpquy+bo/PpiAYL/CS09"
-    + "AaECqxzerAGClJFQqYHMORn0AcAowGIBAQoAQAEBCQoUr8DPJZ9Sy5Afl4ugdxvjUdHXPwNFWxPKLu3LMyo="
-  earlier_save(text)
-}
-
-test "a save from the first release, which has no versions, is read as today's types" {
-  var saved = first_release_save()
-  for _ in 0..2 {
-    prices = Collection<Int, Price, Colors>.restore(saved, 10)
-    expect prices.get(1) == Price { amount: 500 }
-    expect page_in(prices.changes_since(earlier_token, only_red, 10)).changes.is_empty()
-    saved = prices.save()
-  }
-}
-
-data TaxedPrice is Bytes { amount: Int, tax: Int = 0 }
-
-test "a client has to start over if a field was added since a save from the first release" {
-  prices = Collection<Int, TaxedPrice, Colors>.restore(first_release_save(), 10)
-  expect prices.changes_since(earlier_token, only_red, 10) == :start_over(:unrecognized)
-}
-
-test "a save from the release that began to write versions still works" {
-  text = "Y2hhbmdlcyAygQd+oQJtD9iQWCA47fZuWNLPacQdoa34LGw1Ftyf9vucomd0cUQ0Aqe1KwCHU04AbiaRkpquy+bo"
-    + "/PpiAYL/CS09AaECqxzerAGClJFQqYIAAMw5Ahn0AcAowGIBAQoAQAEBDT09JnSaA+nKJ7htG4on/F7lVWs1i3It"
-    + "9bLl5hNuwzM="
-  prices = Collection<Int, Price, Colors>.restore(earlier_save(text), 10)
-  expect prices.get(1) == Price { amount: 500 }
-  expect page_in(prices.changes_since(earlier_token, only_red, 10)).changes.is_empty()
 }

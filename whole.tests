@@ -1,6 +1,5 @@
 // Types that are written whole, or needn't be. test/refusals.sh has the ones that don't build.
 import bytes { Bytes }
-import codec
 import sorted { SortedSet }
 import time { Date }
 import uuid { Uuid }
@@ -57,9 +56,9 @@ test "a filter whose stand-in is lossless can change, and its client hears of no
     == [:added(3, "rent")]
 }
 
-data Email { text: Text }
+pub data Email { text: Text }
 
-Email is StandIn {
+pub Email is StandIn {
   fn stand_in(self) -> Text { @text.lower_ascii() }
   fn from_stand_in(take text: Text) -> Email? { Email { text } }
 }
@@ -106,61 +105,3 @@ test "Stet's own types can be saved and filtered by, and a value comes back as i
   expect last_page_in(items.changes_for("ann", first.token, filter, 20)).changes == []
   expect items.get(id) == Task { title: "milk" }
 }
-
-data PlacedV1 { project: Text, hidden: Bool = false }
-data Placed { project: Text, hidden: Bool }
-
-PlacedV1 is Bytes { skip hidden }
-
-Placed is Bytes {
-  version = 2
-  fn upgrade(take old: PlacedV1) -> Placed { Placed { project: old.project, hidden: false } }
-}
-
-data VisibleIn is Bytes { project: Text }
-
-VisibleIn is Filter {
-  fn matches(self, labels: Placed) -> Bool { labels.project == @project and not labels.hidden }
-}
-
-// This save and token are from a release of this package that let PlacedV1 be saved.
-test "labels can be upgraded from a version that skipped a field, and clients start over" {
-  saved = "Y2hhbmdlcyAygQd+oQJtD9iQWCA6kt/lzx8fhYpbfy0pRpiidmjXuRgs19zTlmaQOyiU+ACHU04AbiaRkpqu"
-    + "y+bo/PpiAYL/CS09AaECqxzerAGClJFQqURtaWxrgQN2QUFiAQEKAEABAdhSgfFvZ9SDk7xljhkzESocxta3"
-    + "mX0Gcpfj6vFvNV9B"
-  items = Collection<Int, Text, VisibleIn>.restore(from_base64(saved), 10)
-  filter = VisibleIn { project: "A" }
-  expect items.changes_since("gr-P9I-xdbHH4ULJg6bc22QBAQEB", filter, 20)
-    == :start_over(:unrecognized)
-  expect last_page_in(items.changes_since(none, filter, 20)).changes == [:added(1, "milk")]
-}
-
-data Address { text: Text }
-
-Address is Bytes {
-  version = 2
-  fn upgrade(take old: Email) -> Address { Address { text: old.text } }
-}
-
-data SentTo is Bytes { address: Text }
-
-SentTo is Filter {
-  fn matches(self, labels: Address) -> Bool { labels.text == @address }
-}
-
-// So are these, with 1 for "Ann@x.org" as an Email.
-test "labels can be upgraded from a stand-in that lost something, and put again to mend them" {
-  saved = "Y2hhbmdlcyAygQd+oQJtD9iQWCCKEj8g/RtNjfEs4xUwJprfXrdi/6KhO2dkh/oaM4dWMwCHU04AbiaRkpqu"
-    + "y+bo/PpiAYL/CS09AaECqxzerAGClJFQqURtaWxrSWFubkB4Lm9yZ2IBAQoAQAEBsVOs2KNzzvpwrOXVuDwy"
-    + "67EgRYFH4Z4dG7wl7ElUwtA="
-  var items = Collection<Int, Text, SentTo>.restore(from_base64(saved), 10)
-  filter = SentTo { address: "Ann@x.org" }
-  expect items.changes_since("UaWndiOWgFIp_n51OY2v3WQBAQEB", filter, 20)
-    == :start_over(:unrecognized)
-  expect last_page_in(items.changes_since(none, filter, 20)).changes == []
-
-  items.put(1, Address { text: "Ann@x.org" }, "milk")
-  expect last_page_in(items.changes_since(none, filter, 20)).changes == [:added(1, "milk")]
-}
-
-fn from_base64(text: Str) -> List<u8> { codec.from_base64(text) else panic("it's base64") }
