@@ -10,10 +10,10 @@
 // The last two tests have saves whose labels weren't written whole, as those releases allowed.
 import bytes { Bytes }
 import codec
+import ./changed_types { Price }
 import ./changes { Collection, Filter, Page }
 import ./helpers { Colors, last_page_in, only_red, page_in }
 import ./projects { Client, Projects }
-import ./upgrades { Price }
 import ./whole { Email }
 
 // Some of these saves were made in a test, so their secret is the first that any test draws. This

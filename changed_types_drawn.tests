@@ -1,5 +1,6 @@
-// Restores drawn saves with each kind of change to a type, and checks that no client is left with
-// what the last release sent it. The type may be in just one key, label or value of a save.
+// Restores drawn saves with each kind of change to a user's type, and checks that no client is left
+// with what the last release sent it. The type may be in just one key, label or value of a save.
+// A release here is one of the user's program, and not of this package.
 import bytes { Anywhere, Bytes }
 import random
 import ./changes { Collection, Filter, Same }

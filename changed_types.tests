@@ -1,4 +1,5 @@
 // Restores saves that were made with the user's earlier types, and sends tokens from that time.
+// These are examples, and changed_types_drawn.tests draws its saves.
 import bytes { Bytes }
 import ./changes { BadSave, Change, Collection, Filter, Page }
 import ./helpers { Colors, only_red, page_in }
