@@ -188,6 +188,20 @@ test "a save is refused if an upgrade merges two of its keys" {
   expect Collection<Id, Int, Colors>.restore(older.save(), 10) fails BadSave {}
 }
 
+// A save that had the keys 10 and 11, of which 11 is gone.
+fn save_without_11(history_limit: Size) -> List<u8> {
+  var older = Collection<IdV1, Int, Colors>.new(history_limit)
+  for number in [10, 11] { older.put(IdV1 { number }, :red, 0) }
+  gone = IdV1 { number: 11 }
+  if each(false, true) { older.erase(gone) } else { older.remove(gone) }
+  older.save()
+}
+
+test "a deleted or erased key can't be merged either, until the history has forgotten it" {
+  expect Collection<Id, Int, Colors>.restore(save_without_11(10), 10) fails BadSave {}
+  expect Collection<Id, Int, Colors>.restore(save_without_11(0), 0).keys() == [Id { number: 1 }]
+}
+
 // It's trimmed when it's read, and not before.
 data Name { text: Text }
 

@@ -1,6 +1,7 @@
 import sim
 import tasks
 import ./helpers { Color, Colors, apply_strictly, not_blue, only_red, page_in }
+import ./projects { Client, Projects, synced }
 import ./view { Earlier, Version }
 
 type Fruit = Collection<Text, Int, Colors>
@@ -43,6 +44,29 @@ test "a page isn't the last if a write came after its round began" {
   third = red_page(fruit, second.token, page_size: 1)
   expect first.has_more and second.has_more and not third.has_more
   expect third.changes == [:updated("apple", 9)]
+}
+
+test "an item that changes and changes back is an update, even with the largest page size" {
+  var items = Collection<Int, Text, Projects>.new(10)
+  items.put(1, "A", "milk")
+  items.put(2, "A", "rent")
+  var ann = synced(items, "A")
+  for value in ["oat milk", "milk"] { items.put(1, "A", value) }
+  for project in ["B", "A"] { items.put(2, project, "rent") }
+  expect ann.read(items, "A", Int.max_value())
+    is Page { changes: [:updated(1, "milk"), :updated(2, "rent")], has_more: false, .. }
+}
+
+test "a busy view has no last page until its writes stop, and its client never starts over" {
+  var items = Collection<Int, Int, Projects>.new(0), ann = Client<Int> {}
+  for value in 1..=100 {
+    for key in [1, 2] { items.put(key, "A", value) }
+    expect ann.read(items, "A", 1).has_more
+  }
+
+  expect ann.read(items, "A", 1).has_more
+  expect not ann.read(items, "A", 1).has_more
+  expect ann.held == Map.of_pairs([(1, 100), (2, 100)])
 }
 
 test "a request can be repeated" {

@@ -99,6 +99,24 @@ test "a client that's between pages carries on, even across restores" {
   }
 }
 
+test "a client that's between pages after an erasure can move over, and then change its filter" {
+  var items = Items.new(10), ann = Client<Text> {}
+  items.put(1, "A", "milk")
+  items.put(2, "A", "rent")
+  items.put(3, "A", "bike")
+  items.put(4, "B", "choir")
+  expect ann.read(items, "A", 1).changes == [:added(1, "milk")]
+  items.erase(1)
+  expect ann.read(items, "A", 1).changes == [:removed(1)]
+
+  items = Items.restore(items.save(), 10)
+  ann.name = "ann"
+  expect ann.ask(items, "B", 20) == :start_over(:unrecognized)
+  expect ann.read(items, "A", 1) is Page { changes: [:added(2, "rent")], has_more: true, .. }
+  expect ann.read(items, "B", 20)
+    is Page { changes: [:removed(2), :added(4, "choir")], has_more: false, .. }
+}
+
 test "an older save brings an erased value back" {
   var items = three_items(), ann = synced(items, "A")
   older = items.save()

@@ -23,13 +23,30 @@ fn earlier_save(text: Str) -> List<u8> {
   codec.from_base64(text) else panic("it's base64")
 }
 
-test "a save and a token from the first release still work" {
-  saved = "gQd+oQJtD9iQWCBPty6HmR/odIrxKyzRHN/6aaFrAWGep5bW+b4t/DidagCHU04AbiaRkpquy+bo/PpkRWFwcGxl"
+type Fruit = Collection<Text, Int, Colors>
+
+// Its client holds "apple" and "cherry". The save has since deleted the one and edited the other.
+const fruit_token = "t71WH_m-41OezwDAl2WIqmQCAgIC"
+
+fn unversioned_fruit_save() -> List<u8> {
+  text = "gQd+oQJtD9iQWCBPty6HmR/odIrxKyzRHN/6aaFrAWGep5bW+b4t/DidagCHU04AbiaRkpquy+bo/PpkRWFwcGxl"
     + "gv8JLT0DogKrHN6sAYKUkVCpAcAowAPgRmNoZXJyeYL/CS09BKECqxzerAKClJFQqQPAKMBoAUVhcHBsZQJGY2hl"
     + "cnJ5A0VhcHBsZQRGY2hlcnJ5CgBBAwQB3xDZYlbMo1EuASS8kOWCzuq8BPx25qaRL85ihZUPQTQ="
-  fruit = Collection<Text, Int, Colors>.restore(earlier_save(saved), 10)
-  expect page_in(fruit.changes_since("t71WH_m-41OezwDAl2WIqmQCAgIC", only_red, 10)).changes
+  earlier_save(text)
+}
+
+test "a save and a token from the first release still work" {
+  fruit = Fruit.restore(unversioned_fruit_save(), 10)
+  expect page_in(fruit.changes_since(fruit_token, only_red, 10)).changes
     == [:removed("apple"), :updated("cherry", 3)]
+}
+
+test "a token from the first release outlives an erasure, and a save in today's format" {
+  var fruit = Fruit.restore(unversioned_fruit_save(), 10)
+  fruit.erase("cherry")
+  fruit = Fruit.restore(fruit.save(), 10)
+  expect last_page_in(fruit.changes_since(fruit_token, only_red, 20)).changes
+    == [:removed("apple"), :removed("cherry")]
 }
 
 // The first two releases each saved one item at 500 cents, and both issued this token.

@@ -1,10 +1,11 @@
 // Keeps labels and values for which `==` doesn't say whether a write changed anything.
-import bytes { Bytes }
+import bytes { Anywhere, Bytes }
 import json { RawJson }
 import random
 import sorted { SortedMap }
-import ./changes { Collection, Filter, Page }
-import ./helpers { Colors, only_red, page_in }
+import ./changes { Collection, Filter, Page, Same }
+import ./helpers { Colors, last_page_in, only_red, page_in }
+import ./projects { Projects, synced }
 
 // An item's owner is the first of the people on it.
 data OwnedBy is Bytes { owner: Int }
@@ -254,6 +255,27 @@ test "putting a row again after a restore records nothing, whatever its labels a
     items.put(1, sample, sample)
     expect items.save() == saved
   }
+}
+
+// Unlike an Attachment, it doesn't lend its private field.
+type Sealed { body: RawJson }
+
+Sealed is Bytes
+
+// The page that a client gets after a restart, once the value that it holds has been put again.
+fn page_after_putting_again<V: Owned + Copy + Same + Bytes<Anywhere>>(value: V) -> Page<Int, V> {
+  var items = Collection<Int, V, Projects>.new(10)
+  items.put(1, "A", value)
+  ann = synced(items, "A")
+  items = Collection<Int, V, Projects>.restore(items.save(), 10)
+  items.put(1, "A", value)
+  last_page_in(ann.ask(items, "A", 20))
+}
+
+test "the spacing of raw JSON in a private field is a difference, unless the field is lent" {
+  body = raw("[1, 2]")
+  expect page_after_putting_again(Sealed { body }).changes == [:updated(1, Sealed { body })]
+  expect page_after_putting_again(Attachment { body }).changes.is_empty()
 }
 
 // Some differ only inside a string or in how they're spelled, and some end in an escape.

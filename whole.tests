@@ -3,8 +3,9 @@ import bytes { Bytes }
 import sorted { SortedSet }
 import time { Date }
 import uuid { Uuid }
-import ./changes { Collection, Filter }
+import ./changes { Collection, Filter, Page }
 import ./helpers { last_page_in }
+import ./projects { Projects, synced }
 
 data Access is Bytes { user: Int, projects: List<Text> }
 
@@ -104,4 +105,16 @@ test "Stet's own types can be saved and filtered by, and a value comes back as i
   items = Collection<Uuid, Task, DueBy>.restore(items.save(), 10)
   expect last_page_in(items.changes_for("ann", first.token, filter, 20)).changes == []
   expect items.get(id) == Task { title: "milk" }
+}
+
+test "a value that isn't written whole is an update when it's put again after a restore" {
+  row = Task { title: "milk", word_count: 1 }
+  var items = Collection<Int, Task, Projects>.new(10)
+  items.put(1, "A", row)
+  var ann = synced(items, "A")
+
+  items = Collection<Int, Task, Projects>.restore(items.save(), 10)
+  expect ann.read(items, "A", 20) is Page { changes: [], has_more: false, .. }
+  items.put(1, "A", row)
+  expect ann.read(items, "A", 20).changes == [:updated(1, row)]
 }
