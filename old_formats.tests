@@ -75,13 +75,24 @@ test "a client has to start over if a field was added since a save from the firs
   expect prices.changes_since(price_token, only_red, 10) == :start_over(:unrecognized)
 }
 
-test "a save from the release that began to write versions still works" {
+fn versioned_price_save() -> List<u8> {
   text = "Y2hhbmdlcyAygQd+oQJtD9iQWCA47fZuWNLPacQdoa34LGw1Ftyf9vucomd0cUQ0Aqe1KwCHU04AbiaRkpquy+bo"
     + "/PpiAYL/CS09AaECqxzerAGClJFQqYIAAMw5Ahn0AcAowGIBAQoAQAEBDT09JnSaA+nKJ7htG4on/F7lVWs1i3It"
     + "9bLl5hNuwzM="
-  prices = Collection<Int, Price, Colors>.restore(earlier_save(text), 10)
+  earlier_save(text)
+}
+
+test "a save from the release that began to write versions still works" {
+  prices = Collection<Int, Price, Colors>.restore(versioned_price_save(), 10)
   expect prices.get(1) == Price { amount: 500 }
   expect page_in(prices.changes_since(price_token, only_red, 10)).changes.is_empty()
+}
+
+test "today's release writes the same bytes for a save and a token with no erasures" {
+  var prices = Collection<Int, Price, Colors>.new(10)
+  prices.put(1, :red, Price { amount: 500 })
+  expect prices.save() == versioned_price_save()
+  expect page_in(prices.changes_since(none, only_red, 10)).token == price_token
 }
 
 // The token is from between the pages of a change from A to B.
@@ -95,20 +106,39 @@ test "a named token from the release that added them still works" {
     is :page(Page { changes: [:added(2, 20)], has_more: false, .. })
 }
 
-// Each client had read 1 when 1 and 2 were erased, and has since been told to remove it.
-test "a save and tokens from the release that added erasures still work" {
-  saved = "Y2hhbmdlcyAygQd+oQJtD9iQWCA47fZuWNLPacQdoa34LGw1Ftyf9vucomd0cUQ0Aqe1KwCHU04AbiaRkpqu"
+fn save_with_erasures() -> List<u8> {
+  text = "Y2hhbmdlcyAygQd+oQJtD9iQWCA47fZuWNLPacQdoa34LGw1Ftyf9vucomd0cUQ0Aqe1KwCHU04AbiaRkpqu"
     + "y+bo/PpmAYL/CS09BKICqxzerAHgBOACgv8JLT0FogKrHN6sAuAF4AOC/wktPQOhAqsc3qwDgpSRUKlEcmVu"
     + "dEFCagEBAgIDAwQBBQIKAEIEBQUBgS09YmIBglCp5uhBQQRiAoJQqeboQUEFM6XYLNcXn6ZPdXjGHEDHmJSu"
     + "LVr38csX3IcbodMAP9I="
-  items = Collection<Int, Text, Projects>.restore(earlier_save(saved), 10)
-  (name, token) = each<(Text?, Text)>(
-    (none, "CvOwryzTmygDkDRFPP9ODmYFAAIDAAU"),
-    ("cy", "InKca8A8ACVtNLzf9YYNbITqoJavOdHm6OBIgQ1yYkFBQUKFYQq4Ffs2rUKB3wMABQIABQ"),
-  )
+  earlier_save(text)
+}
 
+// Each one's client had read 1 when 1 and 2 were erased, and has since been told to remove it.
+const plain_after_erasures = "CvOwryzTmygDkDRFPP9ODmYFAAIDAAU"
+
+const named_after_erasures =
+  "InKca8A8ACVtNLzf9YYNbITqoJavOdHm6OBIgQ1yYkFBQUKFYQq4Ffs2rUKB3wMABQIABQ"
+
+test "a save and tokens from the release that added erasures still work" {
+  items = Collection<Int, Text, Projects>.restore(save_with_erasures(), 10)
+  (name, token) = each<(Text?, Text)>((none, plain_after_erasures), ("cy", named_after_erasures))
   var client = Client<Text> { name, token }
   expect client.sync(items, "AB") == [:added(3, "rent")]
+}
+
+test "today's release writes the same bytes for a save and tokens with erasures" {
+  var items = Collection<Int, Text, Projects>.new(10)
+  items.put(1, "A", "milk")
+  items.put(2, "A", "secret")
+  items.put(3, "B", "rent")
+  var clients = [Client<Text> {}, Client<Text> { name: "cy" }]
+  for edit client in clients { _ = client.read(items, "AB", 1) }
+  for key in [1, 2] { items.erase(key) }
+  for edit client in clients { _ = client.read(items, "AB", 1) }
+
+  expect items.save() == save_with_erasures()
+  expect clients[0].token == plain_after_erasures and clients[1].token == named_after_erasures
 }
 
 data PlacedV1 { project: Text, hidden: Bool = false }
