@@ -6,11 +6,12 @@
 
 pub module
 
+part save_format
+
 import bytes { Anywhere, Bytes }
 import json { Json }
-import sha256
 import ./filters
-import ./journal { Erasures, Journal }
+import ./journal { Journal }
 import ./same
 import ./tokens { Bookmark, Signer }
 import ./view { Cursor }
@@ -223,38 +224,13 @@ BadSave is Shown {
   fn text(self) -> LogLine { "the saved collection is damaged, or has other types" }
 }
 
-const checksum_size = 32
-
-// A save begins with this, unless it's from the first release.
-const format_mark = "changes 2"
-
-// The first release didn't write the versions of the user's records, so they're read as current.
-type Unversioned<K: Key + Owned + Copy, Labels: Owned + Copy + Same, V: Owned + Copy + Same> =
-  distinct Journal<K, Labels, V>
-
-Unversioned<K: Bytes<Anywhere>, Labels: Bytes<Anywhere>, V: Bytes<Anywhere>> is Bytes<Anywhere>
-
 // The whole collection as bytes, so that its tokens can outlive a restart. They include deleted
 // values that weren't erased, and the secrets that sign tokens, so keep them from clients.
 pub fn Collection.save<K: Bytes<Anywhere>, V: Bytes<Anywhere>, F: Filter of Bytes<Anywhere>>(
   self,
 ) -> List<u8> {
   _ = whole.check_saved<K, F.Labels>
-  var saved = copy format_mark.bytes
-  bytes.encode_to(@signer, edit saved)
-  Collection<K, V, F>.encode_journal(@journal, edit saved)
-  saved.extend(sha256.sha256(saved))
-  saved
-}
-
-// A journal with no erasures is written just as it was before there could be any.
-fn Collection.encode_journal<K: Bytes<Anywhere>, V: Bytes<Anywhere>, F: Filter of Bytes<Anywhere>>(
-  journal: Journal<K, F.Labels, V>,
-  edit out: List<u8>,
-) {
-  bytes.encode_to(journal, edit out)
-  erasures = journal.erasures()
-  if not erasures.states.is_empty() { bytes.encode_to(erasures, edit out) }
+  @encode()
 }
 
 // Reads what `save` returned. The save needn't be the latest: a token that was issued after a write
@@ -264,10 +240,7 @@ pub fn Collection.restore<K: Bytes<Anywhere>, V: Bytes<Anywhere>, F: Filter of B
   saved: [u8],
   history_limit: Size,
 ) -> Collection<K, V, F> fails BadSave uses Random {
-  claim if succeeds {
-    saved.size >= 32 and saved[saved.size - 32..] == sha256.sha256_of(saved[..saved.size - 32])
-  }
-
+  claim if succeeds { has_right_checksum(saved) }
   claim if succeeds {
     result.journal.history_size() <= result.journal.history_limit == history_limit
   }
@@ -276,52 +249,16 @@ pub fn Collection.restore<K: Bytes<Anywhere>, V: Bytes<Anywhere>, F: Filter of B
 
   // Clients hold what was saved, so if it's read as anything else, no token keeps its secret.
   claim before Collection<K, V, F>.restarted(decoded, _) {
-    written = saved[..saved.size - 32]
-    written.ends_with(bytes.encode(decoded.journal) + bytes.encode(decoded.journal.erasures()))
-      or (written.ends_with(bytes.encode(decoded.journal))
-        and decoded.journal.erasures().states.is_empty())
-      or written.ends_with(bytes.encode(Unversioned<K, F.Labels, V>(decoded.journal)))
+    is_journal_of(saved, decoded.journal)
       or any Random.bytes(size) returned fresh {
         size >= 32 and decoded.signer.signs_with(fresh, after: -1)
       }
   }
 
   _ = whole.check_saved<K, F.Labels>
-  contents = saved.slice(0, saved.size - checksum_size) else fail BadSave {}
-  if sha256.sha256(contents)[..] != saved[contents.size..] { fail BadSave {} }
-
-  has_versions = contents.starts_with(format_mark)
-  var at = if has_versions { format_mark.size } else { 0 }
-  saved_signer = bytes.try_decode_at<Signer>(contents, edit at) else fail BadSave {}
-
-  // A reader doesn't report that it ran an upgrade, filled in a field or skipped one, but each of
-  // those changes the bytes that would be written.
-  var rewritten = List<u8>()
-  decoded = if has_versions {
-    read = Collection<K, V, F>.decode_journal(contents[at..])
-    Collection<K, V, F>.encode_journal(read, edit rewritten)
-    read
-  } else {
-    older = bytes.try_decode<Unversioned<K, F.Labels, V>>(contents[at..]) else fail BadSave {}
-    bytes.encode_to(older, edit rewritten)
-    older.value
-  }
-
-  signer = if rewritten == contents[at..] { saved_signer } else { Signer.new() }
-  Collection<K, V, F> { journal: decoded, signer }.restarted(history_limit)
-}
-
-fn Collection.decode_journal<K: Bytes<Anywhere>, V: Bytes<Anywhere>, F: Filter of Bytes<Anywhere>>(
-  written: [u8],
-) -> Journal<K, F.Labels, V> fails BadSave {
-  var at = 0
-  var decoded = bytes.try_decode_at<Journal<K, F.Labels, V>>(written, edit at) else fail BadSave {}
-  if at == written.size { return decoded }
-
-  erasures = bytes.try_decode<Erasures<F.Labels>>(written[at..]) else fail BadSave {}
-  if not decoded.restore_erasures(erasures) { fail BadSave {} }
-
-  decoded
+  read = Collection<K, V, F>.decode(saved)
+  signer = if read.is_as_written { read.signer } else { Signer.new() }
+  Collection<K, V, F> { journal: read.journal, signer }.restarted(history_limit)
 }
 
 // All that a restore does once it has read the bytes and chosen its signer.

@@ -1,11 +1,10 @@
 // The collection itself: every key's timeline, and a log that finds the keys written in a round.
 // It uses no ports, and deals in cursors and not tokens.
-part journal_spec
+part journal_bytes, journal_spec
 
-import bytes { Anywhere, Bytes }
 import sorted { Entry, SortedMap }
 import ./same { Same }
-import ./timeline { Erased, Item, Timeline }
+import ./timeline { Item, Timeline }
 import ./view { Change, Cursor, Earlier, Filter, Version, start }
 
 const max_log_size = 1 << 47  // Such a log would take petabytes.
@@ -33,16 +32,6 @@ pub type Journal<K: Key + Owned + Copy, Labels: Owned + Copy + Same, V: Owned + 
   // No value that's remembered as erased was erased after this version.
   last_erasure: Version = 0,
 }
-
-pub Journal<K: Bytes<Anywhere>, Labels: Bytes<Anywhere>, V: Bytes<Anywhere>> is Bytes<Anywhere> {
-  is_saved = true  // So that a restore can upgrade the user's records.
-  skip last_erasure
-}
-
-// What a journal's own bytes leave out: each erased state, and the version at which it began.
-pub data Erasures<Labels: Owned> { states: List<(Version, Erased<Labels>)> }
-
-pub Erasures<Labels: Bytes<Anywhere>> is Bytes<Anywhere> { is_saved = true }
 
 pub fn Journal.new(history_limit: Size) -> Journal<K, Labels, V> {
   claim result.is_valid() and result.history_size() == 0 and result.history_limit == history_limit
@@ -158,29 +147,6 @@ internal fn Journal.erase_values(edit self, key: K) {
 
   @timelines[key].erase_values()
   @last_erasure = @version
-}
-
-pub fn Journal.erasures(self) -> Erasures<Labels> {
-  var states = List<(Version, Erased<Labels>)>()
-  for _, timeline in @timelines {
-    for state in timeline.states {
-      if state.erased is some(erased) { states.push((state.since, erased.value)) }
-    }
-  }
-
-  Erasures { states }
-}
-
-// Completes a journal that was read from bytes. Returns false if these aren't its erasures.
-pub fn Journal.restore_erasures(edit self, take erasures: Erasures<Labels>) -> Bool {
-  for (since, erased) in take erasures.states {
-    @last_erasure = max(@last_erasure, erased.version)
-    key = @log.get(since) else return false
-    edit timeline = @timelines.get(key) else return false
-    if not timeline.mark_erased(since, erased) { return false }
-  }
-
-  true
 }
 
 pub fn Journal.set_history_limit(edit self, history_limit: Size) {

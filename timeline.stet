@@ -18,7 +18,7 @@ pub data State<Labels: Owned, V: Owned> {
   erased: Box<Erased<Labels>>? = none,  // It takes the item's place. Few states ever have one.
 }
 
-// Even an empty field would change the bytes of an older save, and so end its tokens.
+// An erased state is written as a deletion, and the rest of it comes later (save_format.stet).
 pub State<Labels: Bytes<Anywhere>, V: Bytes<Anywhere>> is Bytes<Anywhere> { skip erased }
 
 // A deletion has none.
