@@ -3,6 +3,8 @@
 // A cursor only means something for one collection and one filter, and a forged one could read
 // deleted values out of the history. So a token is signed, together with its filter. A named token
 // holds its filter, and is signed together with its name.
+//
+// Either kind is a signature and then a payload, in URL-safe base64.
 part tokens_spec
 
 import bytes { Bytes }
@@ -19,11 +21,6 @@ data Epoch { first_version: Version, secret: List<u8> }
 pub type Signer { epochs: List<Epoch> }  // The oldest is first, and begins at version 0.
 
 pub Signer is Bytes
-
-// What a plain token holds: its version, and its cursor's fields in order. It has the short form
-// unless its cursor refers to an erasure.
-type ShortPayload = (Version, Version, Version, Version)
-type LongPayload = (Version, Version, Version, Version, Version, Version)
 
 // What a named token holds. Its filters are encoded, and `version` is as in a plain token.
 pub data Bookmark {
@@ -81,14 +78,7 @@ pub fn Signer.begin_epoch(edit self, restored: Version) {
 pub fn Signer.issue(self, version: Version, cursor: Cursor, filter: [u8]) -> Text {
   claim if @is_valid() { @is_token(result, version, cursor, filter) }
 
-  Cursor { from, at, to, from_erased, to_erased } = cursor
-  payload = if from_erased == 0 and to_erased == 0 {
-    bytes.encode((version, from, at, to))
-  } else {
-    bytes.encode((version, from, at, to, from_erased, to_erased))
-  }
-
-  codec.base64_url(concat([@signature(version, payload, filter), payload]))
+  @seal(version, encode_plain(version, cursor), filter)
 }
 
 // Returns none unless this signer issued the token for this filter.
@@ -108,45 +98,20 @@ pub fn Signer.check(self, token: Str, filter: [u8]) -> Cursor? {
     }
   }
 
-  decoded = try codec.from_base64_exact(token, codec.base64_url_safe)
-  if decoded.size < signature_size { return none }
-
-  payload = decoded[signature_size..]
-  (version, from, at, to, from_erased, to_erased) = try decode_payload(payload)
+  envelope = try open(token)
+  (version, cursor) = try decode_plain(envelope.payload())
 
   // A bookmark's first byte says that it's a record of four fields, and this is a list.
-  prove payload.first() != 0x84
+  prove envelope.payload().first() != 0x84
   prove every bookmark: Bookmark { bytes.written(bookmark).first() == 0x84 }
 
-  expected = @signature(version, payload, filter)
-  if not sha256.constant_time_eq(decoded[..signature_size], expected) { return none }
-
-  // Anyone who has seen a save can sign a token, and that mustn't let them stop the server.
-  if from <= at <= to { Cursor { from, at, to, from_erased, to_erased } } else { none }
-}
-
-fn decode_payload(payload: [u8]) -> LongPayload? {
-  claim every short: ShortPayload {
-    if payload == bytes.written(short) { result == (short.0, short.1, short.2, short.3, 0, 0) }
-  }
-
-  claim every long: LongPayload {
-    if payload == bytes.written(long) { result == long }
-  }
-
-  // A list's first byte says how long it is.
-  prove if bytes.try_decode<ShortPayload>(payload) is not none { payload.first() != 0x66 }
-
-  (version, from, at, to) =
-    bytes.try_decode<ShortPayload>(payload) else return bytes.try_decode<LongPayload>(payload)
-  (version, from, at, to, 0, 0)
+  if @has_sealed(envelope, version, filter) { cursor } else { none }
 }
 
 pub fn Signer.issue_named(self, bookmark: Bookmark, name: Str) -> Text {
   claim if @is_valid() { @is_named_token(result, bookmark, name) }
 
-  payload = bytes.encode(bookmark)
-  codec.base64_url(concat([@signature(bookmark.version, payload, name), payload]))
+  @seal(bookmark.version, bytes.encode(bookmark), name)
 }
 
 // Returns none unless this signer issued the token under this name.
@@ -157,13 +122,67 @@ pub fn Signer.check_named(self, token: Str, name: Str) -> Bookmark? {
 
   claim if @is_valid() and result is some(bookmark) { @is_signed_for(token, bookmark, name) }
 
-  decoded = try codec.from_base64_exact(token, codec.base64_url_safe)
-  if decoded.size < signature_size { return none }
+  envelope = try open(token)
+  bookmark = try bytes.try_decode<Bookmark>(envelope.payload())
+  if @has_sealed(envelope, bookmark.version, name) { bookmark } else { none }
+}
 
-  payload = decoded[signature_size..]
-  bookmark = try bytes.try_decode<Bookmark>(payload)
-  expected = @signature(bookmark.version, payload, name)
-  if sha256.constant_time_eq(decoded[..signature_size], expected) { bookmark } else { none }
+// A plain token's payload is its version, and then its cursor's fields in order. The last two are
+// left off unless the cursor refers to an erasure.
+type ShortPayload = (Version, Version, Version, Version)
+type LongPayload = (Version, Version, Version, Version, Version, Version)
+
+fn encode_plain(version: Version, cursor: Cursor) -> List<u8> {
+  Cursor { from, at, to, from_erased, to_erased } = cursor
+  if from_erased == 0 and to_erased == 0 {
+    bytes.encode((version, from, at, to))
+  } else {
+    bytes.encode((version, from, at, to, from_erased, to_erased))
+  }
+}
+
+fn decode_plain(payload: [u8]) -> (Version, Cursor)? {
+  claim every short: ShortPayload {
+    if payload == bytes.written(short) {
+      result == meaning_of((short.0, short.1, short.2, short.3, 0, 0))
+    }
+  }
+
+  claim every long: LongPayload {
+    if payload == bytes.written(long) { result == meaning_of(long) }
+  }
+
+  // A list's first byte says how long it is.
+  prove if bytes.try_decode<ShortPayload>(payload) is not none { payload.first() != 0x66 }
+
+  (version, from, at, to, from_erased, to_erased) = match bytes.try_decode<ShortPayload>(payload) {
+    some(short) => (short.0, short.1, short.2, short.3, 0, 0)
+    none => try bytes.try_decode<LongPayload>(payload)
+  }
+
+  // Anyone who has seen a save can sign a token, and that mustn't let them stop the server.
+  if from <= at <= to { (version, Cursor { from, at, to, from_erased, to_erased }) } else { none }
+}
+
+// Makes a token of a payload. `version` chooses the secret.
+fn Signer.seal(self, version: Version, payload: [u8], subject: [u8]) -> Text {
+  codec.base64_url(concat([@signature(version, payload, subject), payload]))
+}
+
+// A token's bytes. Its payload has to be read before its signature can be checked, since that
+// holds the version. Nothing else in it can be trusted until `has_sealed` says so.
+type Envelope { decoded: List<u8> } where decoded.size >= signature_size
+
+fn open(token: Str) -> Envelope? {
+  decoded = try codec.from_base64_exact(token, codec.base64_url_safe)
+  if decoded.size >= signature_size { Envelope { decoded } } else { none }
+}
+
+fn Envelope.payload(self) -> [u8] { @decoded[signature_size..] }
+
+fn Signer.has_sealed(self, envelope: Envelope, version: Version, subject: [u8]) -> Bool {
+  expected = @signature(version, envelope.payload(), subject)
+  sha256.constant_time_eq(envelope.decoded[..signature_size], expected)
 }
 
 // `subject` is a plain token's filter, or a named token's name. A payload's encoding says where it

@@ -41,6 +41,14 @@ spec fn signature_of(secret: [u8], payload: [u8], subject: [u8]) -> [u8] {
   sha256.hmac_of(secret, payload + subject)[..16]
 }
 
+// The version and the cursor that a payload holds, or none if its numbers are out of order.
+spec fn meaning_of(payload: LongPayload) -> (Version, Cursor)? {
+  (version, from, at, to, from_erased, to_erased) = payload
+  if from > at or at > to { return none }
+
+  (version, Cursor { from, at, to, from_erased, to_erased })
+}
+
 // This is the token for a cursor and a filter, when the collection is at `version`.
 pub spec fn Signer.is_token(
   self,
@@ -64,9 +72,8 @@ pub spec fn Signer.is_token(
 pub spec fn Signer.is_signed(self, token: Str, cursor: Cursor, filter: [u8]) -> Bool {
   codec.from_base64_exact(token, codec.base64_url_safe) is some(decoded)
     and decoded.size >= 16
-    and decode_payload(decoded[16..]) is some((version, from, at, to, from_erased, to_erased))
-    and (from, at, to) == (cursor.from, cursor.at, cursor.to)
-    and (from_erased, to_erased) == (cursor.from_erased, cursor.to_erased)
+    and decode_plain(decoded[16..]) is some((version, held))
+    and held == cursor
     and decoded[..16] == signature_of(@secret_at(version), decoded[16..], filter)
 }
 
