@@ -30,8 +30,12 @@ pub data Page<K, V> {
 
 // Why a client has to drop all that it holds, and ask again with no token.
 pub type Reason =
-  | too_old       // The history no longer reaches back to the token.
-  | unrecognized  // The token is damaged, doesn't fit this request, or predates an upgrade.
+  // The history no longer reaches back to the token.
+  | too_old
+
+  // The token is damaged, or doesn't fit this request. Or it saw a write that a restore has lost,
+  // or it's from before an upgrade.
+  | unrecognized
 
 pub type Answer<K, V> = page(Page<K, V>) | start_over(Reason)
 
@@ -126,21 +130,21 @@ pub fn Collection.changes_since(self, token: Str?, filter: F, page_size: PageSiz
   }
 
   _ = whole.check_filter<F>
-  encoded_filter = bytes.encode(filter)
-  cursor = @cursor_of(token, encoded_filter) else return :start_over(:unrecognized)
+  plain_bytes = bytes.encode(filter)
+  cursor = @cursor_of(token, plain_bytes) else return :start_over(:unrecognized)
   batch = @journal.read_page(cursor, filter, page_size) else return :start_over(:too_old)
   :page(Page {
     changes: batch.changes,
-    token: @signer.issue(@journal.version, batch.cursor, encoded_filter),
+    token: @signer.issue(@journal.version, batch.cursor, plain_bytes),
     has_more: batch.has_more,
   })
 }
 
-// Where a client stands, or none if its token is unrecognized. Only a forged token can be signed
-// and yet be past the latest write.
-fn Collection.cursor_of(self, token: Str?, encoded_filter: [u8]) -> Cursor? {
+// Where a client stands, or none if its token isn't a plain one for the filter with these bytes.
+// Only a forged token can be signed and yet be past the latest write.
+fn Collection.cursor_of(self, token: Str?, plain_bytes: [u8]) -> Cursor? {
   text = token else return view.start
-  cursor = try @signer.check(text, encoded_filter)
+  cursor = try @signer.check(text, plain_bytes)
   if cursor.latest() <= @journal.version { cursor } else { none }
 }
 
@@ -163,10 +167,10 @@ pub fn Collection.changes_for<K, V, F: Copy>(
       or any held: Bookmark { @signer.is_signed_for(text, held, name) }
   }
 
-  claim if @bookmark_of(name, token, filter) is some(position)
-      and filters.decode_earlier<F>(position.earlier) is some(before) {
-    if @journal.can_answer(position.cursor)
-        and @journal.can_answer(before?.cursor else view.start) {
+  claim if @bookmark_of(name, token, filter) is some(held)
+      and filters.position_in<F>(held) is some(place) {
+    if @journal.can_answer(held.cursor)
+        and @journal.can_answer(place.earlier?.cursor else view.start) {
       result is :page(_)
     } else {
       result is :start_over(:too_old)
@@ -177,22 +181,18 @@ pub fn Collection.changes_for<K, V, F: Copy>(
 
   // A page is the journal's, and its token holds the journal's next cursor.
   claim if @is_valid() and result is :page(page) {
-    @bookmark_of(name, token, filter) is some(position)
-      and filters.decode_earlier<F>(position.earlier) is some(before)
-      and @journal.read_page(position.cursor, filter, page_size, before) is some(expected)
+    @bookmark_of(name, token, filter) is some(held)
+      and filters.position_in<F>(held) is some(place)
+      and @journal.read_page(held.cursor, filter, page_size, place.earlier) is some(expected)
       and identical(page.changes, expected.changes)
       and page.has_more == expected.has_more
-      and @signer.is_named_token(
-        page.token,
-        position.moved_to(expected.cursor, @journal.version),
-        name,
-      )
+      and @signer.is_named_token(page.token, held.moved_to(expected.cursor, @journal.version), name)
   }
 
   _ = whole.check_filter<F>
   bookmark = @bookmark_of(name, token, filter) else return :start_over(:unrecognized)
-  earlier = filters.decode_earlier<F>(bookmark.earlier) else return :start_over(:unrecognized)
-  batch = @journal.read_page(bookmark.cursor, filter, page_size, earlier)
+  position = filters.position_in<F>(bookmark) else return :start_over(:unrecognized)
+  batch = @journal.read_page(position.cursor, filter, page_size, position.earlier)
     else return :start_over(:too_old)
   :page(Page {
     changes: batch.changes,
@@ -208,13 +208,16 @@ internal fn Collection.bookmark_of<K, V, F: Copy>(
   token: Str?,
   filter: F,
 ) -> Bookmark? {
-  encoded_filter = filters.encode(filter)
+  // The next token will hold the filter, so it needs the bytes that can be read back.
+  versioned_bytes = filters.encode(filter)
+
+  // The client may have no token yet, or a plain one, which was signed with the plain bytes.
   if @cursor_of(token, bytes.encode(filter)) is some(cursor) {
-    return Bookmark { version: @journal.version, cursor, filter: encoded_filter }
+    return Bookmark { version: @journal.version, cursor, filter: versioned_bytes }
   }
 
   bookmark = try @signer.check_named(try token, name)
-  if bookmark.is_possible(@journal.version) { bookmark.with_filter(encoded_filter) } else { none }
+  if bookmark.is_possible(@journal.version) { bookmark.with_filter(versioned_bytes) } else { none }
 }
 
 // The bytes aren't a save that can be read as these types, or have changed since.

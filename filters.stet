@@ -1,9 +1,11 @@
 // Turns a filter into the bytes that a named token holds, and back.
 //
 // A client's earlier filter says what it holds, so it has to be read as exactly what it was, or not
-// at all.
+// at all. That's why these bytes have its records' versions. A plain token is only signed with its
+// filter, and is never read for one, so it uses the plain bytes of `bytes.encode`.
 import bytes { Anywhere, Bytes }
-import ./view { Earlier }
+import ./tokens { Bookmark }
+import ./view { Cursor, Earlier }
 
 // Without its records' versions, an upgraded filter could have the same bytes as an old one.
 type Versioned<F> = distinct F
@@ -26,11 +28,12 @@ pub fn decode<F: Copy + Bytes<Anywhere>>(written: [u8]) -> F? {
   if encode(filter) == written { filter } else { none }
 }
 
-// Returns none if there's an earlier filter and it can't be read, and `some(none)` if there's none.
-pub fn decode_earlier<F: Copy + Bytes<Anywhere>>(written: Earlier<List<u8>>?) -> Earlier<F>?? {
-  if written is some(before) {
-    some(some(Earlier { filter: try decode<F>(before.filter), cursor: before.cursor }))
-  } else {
-    some(none)
-  }
+// Where a named client's next page begins. It only has an earlier filter during a change of filter.
+pub data Position<F> { cursor: Cursor, earlier: Earlier<F>? }
+
+// Returns none if the bookmark has an earlier filter that can't be read.
+pub fn position_in<F: Copy + Bytes<Anywhere>>(bookmark: Bookmark) -> Position<F>? {
+  written = bookmark.earlier else return Position<F> { cursor: bookmark.cursor, earlier: none }
+  earlier = Earlier { filter: try decode<F>(written.filter), cursor: written.cursor }
+  Position<F> { cursor: bookmark.cursor, earlier }
 }

@@ -54,7 +54,9 @@ spec fn progress_with(client: Named?, filter: AnyOf) -> Progress? {
 proof fn earlier_reads_back(progress: Progress, bookmark: Bookmark) {
   require progress.is_in(bookmark)
 
-  claim filters.decode_earlier<AnyOf>(bookmark.earlier) == some(progress.earlier)
+  claim filters.position_in<AnyOf>(bookmark) is some(position)
+    and position.cursor == progress.cursor
+    and position.earlier == progress.earlier
 }
 
 proof fn filters_differ_in_bytes(written: [u8], filter: AnyOf, other: AnyOf) {
@@ -108,7 +110,7 @@ fn read_named(
 
   :page(page) = numbers.changes_for(name, client?.token, filter, page_size) else return none
   bookmark = found else panic("it was recognized")
-  earlier = filters.decode_earlier<AnyOf>(bookmark.earlier) else panic("it was read")
+  earlier = (filters.position_in<AnyOf>(bookmark) else panic("it was read")).earlier
   cursor = numbers.journal.read_page(bookmark.cursor, filter, page_size, earlier)?.cursor else start
   next = Named {
     token: page.token,
