@@ -25,7 +25,8 @@ pub type Journal<K: Key + Owned + Copy, Labels: Owned + Copy + Same, V: Owned + 
   pub readonly version: Version,
   pub readonly size: Size,
 
-  // No value that's remembered as erased was erased after this version.
+  // The version of the latest erasure, so that a page can tell if its client has missed any. After
+  // a restore it's the latest that's still remembered. It's 0 if there's none.
   last_erasure: Version = 0,
 }
 
@@ -61,8 +62,7 @@ pub fn Journal.put(edit self, key: K, take labels: Labels, take value: V) {
 
   claim if (old self).is_valid() { @has_same_items(old self, except: key) }
   claim if (old self).is_valid() { @only_adds_current(old self) }
-  claim @history_limit == old @history_limit
-    and (identical(self, old self) or @history_size() <= @history_limit)
+  claim @respects_limit_of(old self)
 
   spec is_relabeled = (old self).get(key) is some(was) and not identical(was.labels, old labels)
   claim if (old self).history_size() <= @history_limit {
@@ -81,8 +81,7 @@ pub fn Journal.remove(edit self, key: K) -> Bool {
   claim result == ((old self).get(key) is not none)
   claim if (old self).is_valid() { @is_valid() and @continues(old self) }
   claim if (old self).is_valid() { @get(key) is none and @has_same_items(old self, except: key) }
-  claim @history_limit == old @history_limit
-    and (identical(self, old self) or @history_size() <= @history_limit)
+  claim @respects_limit_of(old self)
   claim if (old self).history_size() <= @history_limit { @has_history_after(old self, result) }
   claim if (old self).is_valid() { @only_adds_current(old self) }
 
@@ -99,8 +98,7 @@ pub fn Journal.erase(edit self, key: K) -> Bool {
   claim result == ((old self).get(key) is not none)
   claim if (old self).is_valid() { @is_valid() and @continues(old self) }
   claim if (old self).is_valid() { @get(key) is none and @has_same_items(old self, except: key) }
-  claim @history_limit == old @history_limit
-    and (identical(self, old self) or @history_size() <= @history_limit)
+  claim @respects_limit_of(old self)
   claim if (old self).is_valid() and (old self).history_size() <= @history_limit {
     @has_history_after(old self, (old self).has_values(key))
   }
@@ -108,8 +106,10 @@ pub fn Journal.erase(edit self, key: K) -> Bool {
   claim if (old self).is_valid() { not @has_values(key) and @only_adds_current(old self) }
   claim if not (old self).has_values(key) { identical(self, old self) }
 
+  // A current item is one of the key's values. Testing for it first saves a search, and lets the
+  // result be proved even of a journal that isn't known to be valid.
   had_item = @get(key) is not none
-  if not had_item and not @has_unerased(key) { return false }
+  if not had_item and not @has_values_fast(key) { return false }
 
   @write(key, none)
   prove if (old self).is_valid() {
@@ -124,8 +124,11 @@ pub fn Journal.erase(edit self, key: K) -> Bool {
   had_item
 }
 
-pub fn Journal.has_unerased(self, key: K) -> Bool {
-  @timelines.get(key) is some(timeline) and timeline.has_unerased()
+// Whether any value of the key is remembered, current or not. Claims say `has_values` for that.
+pub fn Journal.has_values_fast(self, key: K) -> Bool {
+  claim if @is_valid() or result { result == @has_values(key) }
+
+  @timelines.get(key) is some(timeline) and timeline.has_values_fast()
 }
 
 // The latest write has to be the one that deleted this key.

@@ -74,9 +74,10 @@ fn Journal.read_erasures<K, Labels, V, F: Filter of Labels>(
   if @last_erasure <= seen { return Batch { changes, cursor: round, has_more: false } }
 
   unseen = @log.iter().greater_than(seen).at_most(@last_erasure)
-  spec span = Cursor { from: seen, at: seen, to: @last_erasure }
   spec entries = unseen.entries()
-  prove if @is_valid() { @is_unread_log(entries, span) } by { finds_unread_log(self, span) }
+  prove if @is_valid() { @is_log_between(entries, seen, @last_erasure) } by {
+    finds_log_between(self, seen, @last_erasure)
+  }
 
   spec var visited = 0
   for entry in unseen {
@@ -86,12 +87,12 @@ fn Journal.read_erasures<K, Labels, V, F: Filter of Labels>(
     }
 
     invariant if @is_valid() {
-      @has_removals_until(changes, reached(entries, visited, span), round, filter)
+      @has_removals_until(changes, reached(entries, visited, seen), round, filter)
     }
 
     prove if @is_valid() { identical(entry, entries[visited]) }
     prove if @is_valid() { @has_removals_until(changes, entry.key - 1, round, filter) } by {
-      skips_unerased(self, changes, reached(entries, visited, span), entry.key - 1, round, filter)
+      skips_unerased(self, changes, reached(entries, visited, seen), entry.key - 1, round, filter)
     }
 
     spec visited += 1
@@ -104,7 +105,7 @@ fn Journal.read_erasures<K, Labels, V, F: Filter of Labels>(
   }
 
   prove if @is_valid() { @has_removals_until(changes, @last_erasure, round, filter) } by {
-    skips_unerased(self, changes, reached(entries, visited, span), @last_erasure, round, filter)
+    skips_unerased(self, changes, reached(entries, visited, seen), @last_erasure, round, filter)
   }
 
   Batch { changes, cursor: Cursor { ..round, to_erased: @last_erasure }, has_more: false }
@@ -136,7 +137,9 @@ fn Journal.read_round<K, Labels, V, F: Filter of Labels>(
   var changes = List<Change<K, V>>()
   unread = @log.iter().greater_than(round.at).at_most(round.to)
   spec entries = unread.entries()
-  prove if @is_valid() { @is_unread_log(entries, round) } by { finds_unread_log(self, round) }
+  prove if @is_valid() { @is_log_between(entries, round.at, round.to) } by {
+    finds_log_between(self, round.at, round.to)
+  }
 
   spec var visited = 0
   for entry in unread {
@@ -146,7 +149,7 @@ fn Journal.read_round<K, Labels, V, F: Filter of Labels>(
     }
 
     invariant if @is_valid() {
-      @has_changes_until(changes, reached(entries, visited, round), round, filter, earlier)
+      @has_changes_until(changes, reached(entries, visited, round.at), round, filter, earlier)
     }
 
     prove if @is_valid() { identical(entry, entries[visited]) }
@@ -156,7 +159,7 @@ fn Journal.read_round<K, Labels, V, F: Filter of Labels>(
       skips_unlogged(
         self,
         changes,
-        reached(entries, visited, round),
+        reached(entries, visited, round.at),
         entry.key - 1,
         round,
         filter,
@@ -183,7 +186,7 @@ fn Journal.read_round<K, Labels, V, F: Filter of Labels>(
     skips_unlogged(
       self,
       changes,
-      reached(entries, visited, round),
+      reached(entries, visited, round.at),
       round.to,
       round,
       filter,

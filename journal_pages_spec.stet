@@ -85,35 +85,36 @@ pub spec fn Journal.has_changes_until<K, Labels, V, F: Filter of Labels>(
     }
 }
 
-// These are the log's entries in the rest of a round, in order.
-spec fn Journal.is_unread_log(self, entries: [Entry<Version, K>], round: Cursor) -> Bool {
+// These are the log's entries after one version and up to another, in order.
+spec fn Journal.is_log_between(self, entries: [Entry<Version, K>], after: Int, until: Int) -> Bool {
   (every i, entry in entries {
-    round.at < entry.key <= round.to
+    after < entry.key <= until
       and @log.get(entry.key) == entry.value
       and every j in 0..i { entries[j].key < entry.key }
   })
     and every version: Version {
-      if round.at < version <= round.to and @log.has(version) {
+      if after < version <= until and @log.has(version) {
         any entry in entries { entry.key == version }
       }
     }
 }
 
 // The version that a reader has reached after visiting some of those entries.
-spec fn reached<K: Owned>(entries: [Entry<Version, K>], visited: Int, round: Cursor) -> Int {
-  if 0 < visited <= entries.size { entries[visited - 1].key } else { round.at }
+spec fn reached<K: Owned>(entries: [Entry<Version, K>], visited: Int, after: Int) -> Int {
+  if 0 < visited <= entries.size { entries[visited - 1].key } else { after }
 }
 
-proof fn finds_unread_log<K: Key + Owned + Copy, Labels: Owned + Copy + Same, V: Owned + Copy + Same>(
+proof fn finds_log_between<K: Key + Owned + Copy, Labels: Owned + Copy + Same, V: Owned + Copy + Same>(
   journal: Journal<K, Labels, V>,
-  round: Cursor,
+  after: Version,
+  until: Version,
 ) {
   require journal.log.is_valid()
 
-  spec unread = journal.log.iter().greater_than(round.at).at_most(round.to)
-  claim journal.is_unread_log(unread.entries(), round)
+  spec span = journal.log.iter().greater_than(after).at_most(until)
+  claim journal.is_log_between(span.entries(), after, until)
 
-  unread.is_ascending_when_valid()
+  span.is_ascending_when_valid()
 }
 
 // No key is due at a version that isn't in the log.

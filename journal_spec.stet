@@ -18,6 +18,12 @@ pub spec fn Journal.keeps_latest(self, removals: [Int], horizon: Int) -> Bool {
     and @horizon == if excess == 0 { horizon } else { removals[excess - 1] }
 }
 
+// A write keeps the history limit, and leaves the history within it, unless it changes nothing.
+pub spec fn Journal.respects_limit_of(self, before: Journal<K, Labels, V>) -> Bool {
+  @history_limit == before.history_limit
+    and (identical(self, before) or @history_size() <= @history_limit)
+}
+
 // A write leaves the history alone, unless it's a deletion, an erasure or a change of labels.
 pub spec fn Journal.has_history_after(
   self,

@@ -233,7 +233,7 @@ pub fn token_lasts_while_covered(
       }
       :remove(key) => if numbers.remove(key) { missed += 1 }
       :erase(key) => {
-        if numbers.journal.has_unerased(key) { missed += 1 }
+        if numbers.journal.has_values_fast(key) { missed += 1 }
         numbers.erase(key)
       }
       :restart(limit) => numbers = numbers.restarted(limit)

@@ -95,7 +95,8 @@ fn Timeline.unerased_start(self) -> Size {
   0
 }
 
-pub fn Timeline.has_unerased(self) -> Bool {
+// Answers the spec's `has_values`, without passing over the states that an erasure has emptied.
+pub fn Timeline.has_values_fast(self) -> Bool {
   claim if @is_valid() or result { result == @has_values() }
 
   any i in @unerased_start()..@states.size { @states[i].item is not none }

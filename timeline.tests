@@ -95,7 +95,7 @@ fn erased() -> Timeline<Color, Text> {
 }
 
 test "an erased item is never sent, and is removed where it was held" {
-  expect eventful().has_unerased() and not erased().has_unerased()
+  expect eventful().has_values_fast() and not erased().has_values_fast()
   expect erased().net_change(7, round(0, each<Version>(1, 4, 9, 10)), not_blue) is none
   expect erased().net_change(7, round(3, each<Version>(4, 9, 10)), not_blue) == :removed(7)
   expect erased().net_change(7, round(4, 10), only_red) is none
