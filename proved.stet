@@ -128,39 +128,37 @@ pub fn client_only_sees_its_view(
 ) -> Bool {
   claim result
 
-  var numbers = Numbers.new(history_limit), client = Client {}
-  var allowed = Allowed { has_matched: false, values: Set() }
+  var numbers = Numbers.new(history_limit), client = Client {}, past = Past {}
   for step in steps {
-    // The client's token is still good, and no view has a value that isn't allowed.
+    // The client's token is still good, and no view has anything that wasn't put.
     invariant numbers.is_valid() and client.is_known_to(numbers, filter)
-    invariant only_shows(numbers.journal, key, filter, allowed)
+    invariant only_has(numbers.journal, key, past)
 
     spec before = numbers.journal
     spec cursor = client.cursor
-    spec allowed_before = allowed
+    spec past_before = past
     match step {
       :put(written, item) => {
         numbers.put(written, item.labels, item.value)
-        if written == key and filter.wanted.has(item.labels) {
-          allowed.has_matched = true
-          allowed.values.add(item.value)
-        }
+        if written == key { past.add(item) }
       }
       :remove(written) => numbers.remove(written)
       :erase(written) => {
         numbers.erase(written)
-        if written == key { allowed.values.clear() }
+        if written == key { past.items.clear() }
       }
       :restart(limit) => numbers = numbers.restarted(limit)
       :read(page_size) => if client.read(numbers, filter, page_size) is some(batch) {
-        proof pages_only_show(numbers.journal, key, cursor, filter, allowed, batch)
-        if batch.changes.any(change => change.key() == key and not is_allowed(change, allowed)) {
+        proof pages_only_have(numbers.journal, key, cursor, filter, none, past, batch)
+        if batch.changes.any(change => {
+          change.key() == key and not (past.has_matched(filter) and past.allows(change, filter))
+        }) {
           return false
         }
       }
     }
 
-    proof writes_only_show(numbers.journal, before, key, filter, allowed, allowed_before)
+    proof writes_only_add(numbers.journal, before, key, past, past_before)
   }
 
   true
@@ -257,9 +255,11 @@ pub fn any_token_is_answered(numbers: Numbers, token: Str?, filter: AnyOf, page_
   _ = numbers.changes_since(token, filter, page_size)
 }
 
+pub type Write = put(Item<Int, Int>) | remove | erase
+
 // Nor can a write. That's too long for one proof, so this one leaves out its two halves, and shows
 // that each is only called as the next two proofs require.
-pub fn any_write_returns(edit numbers: Numbers, key: Int, item: Item<Int, Int>?) {
+pub fn any_write_returns(edit numbers: Numbers, key: Int, write: Write) {
   proved require numbers.is_valid() and numbers.journal.has_room()
 
   claim terminates
@@ -274,24 +274,11 @@ pub fn any_write_returns(edit numbers: Numbers, key: Int, item: Item<Int, Int>?)
   }
 
   _ = numbers.get(key)
-  if item is some(new) { numbers.put(key, new.labels, new.value) } else { numbers.remove(key) }
-}
-
-pub fn any_erasure_returns(edit numbers: Numbers, key: Int) {
-  proved require numbers.is_valid() and numbers.journal.has_room()
-
-  claim terminates
-  claim never panics except [Journal.write, journal.write_timeline, Journal.forget_oldest]
-  claim never uses journal.write_timeline except [Journal.write]
-  claim before Journal<Int, Int, Int>.write(written, _, _) {
-    written.is_valid() and written.has_room()
+  match write {
+    :put(item) => numbers.put(key, item.labels, item.value)
+    :remove => numbers.remove(key)
+    :erase => numbers.erase(key)
   }
-
-  claim before Journal<Int, Int, Int>.forget_oldest(trimmed) {
-    trimmed.is_valid() and trimmed.history_size() > 0
-  }
-
-  numbers.erase(key)
 }
 
 pub fn writing_is_safe(edit written: NumberJournal, key: Int, item: Item<Int, Int>?) {
@@ -326,61 +313,72 @@ spec fn has_missed(removals: [Int], left: Int, missed: Int) -> Bool {
     and every i, version in removals { (version > left) == (i >= removals.size - missed) }
 }
 
-// What a client may be told about a key.
-data Allowed { has_matched: Bool, values: Set<Int> }
+// What has been put at a key: each item since it was last erased, and all the labels it ever had.
+data Past { items: List<Item<Int, Int>> = [], labels: Set<Int> = Set() }
 
-fn is_allowed(change: Change<Int, Int>, allowed: Allowed) -> Bool {
-  allowed.has_matched and match change {
-    :added(_, value) | :updated(_, value) => allowed.values.has(value)
+fn Past.add(edit self, item: Item<Int, Int>) {
+  @items.push(item)
+  @labels.add(item.labels)
+}
+
+fn Past.has_matched(self, filter: AnyOf) -> Bool { filter.wanted.any(label => @labels.has(label)) }
+
+// The change has no value, or one that the key had while it matched the filter.
+fn Past.allows(self, change: Change<Int, Int>, filter: AnyOf) -> Bool {
+  match change {
+    :added(_, value) | :updated(_, value) =>
+      @items.any(item => item.value == value and filter.wanted.has(item.labels))
     :removed(_) => true
   }
 }
 
-// Wherever the key is in a view that can still be worked out, it has an allowed value or none.
-spec fn only_shows(journal: NumberJournal, key: Int, filter: AnyOf, allowed: Allowed) -> Bool {
+// In every view that can still be worked out, the key only has an item and labels from its past.
+spec fn only_has(journal: NumberJournal, key: Int, past: Past) -> Bool {
   timeline = journal.timeline(key)
   every version: Int {
-    if journal.horizon <= version <= journal.version and timeline.is_in_view(version, 0, filter) {
-      allowed.has_matched
-        and if timeline.item_at(version) is some(item) { allowed.values.has(item.value) }
+    if journal.horizon <= version <= journal.version {
+      (if timeline.item_at(version) is some(item) { past.items.has(item) })
+        and if timeline.labels_at(version) is some(labels) { past.labels.has(labels) }
     }
   }
 }
 
-proof fn writes_only_show(
+proof fn writes_only_add(
   journal: NumberJournal,
   before: NumberJournal,
   key: Int,
-  filter: AnyOf,
-  allowed: Allowed,
-  allowed_before: Allowed,
+  past: Past,
+  past_before: Past,
 ) {
-  require journal.is_valid() and journal.continues(before)
-  require only_shows(before, key, filter, allowed_before)
-  require allowed.has_matched or not allowed_before.has_matched
-  require not journal.has_values(key)
-    or every value in allowed_before.values { allowed.values.has(value) }
-  require if visible_value(journal.get(key), filter) is some(value) {
-    allowed.has_matched and allowed.values.has(value)
+  require journal.is_valid() and journal.continues(before) and only_has(before, key, past_before)
+  require not journal.has_values(key) or every item in past_before.items { past.items.has(item) }
+  require every labels in past_before.labels { past.labels.has(labels) }
+  require if journal.get(key) is some(item) {
+    past.items.has(item) and past.labels.has(item.labels)
   }
 
-  claim only_shows(journal, key, filter, allowed)
+  claim only_has(journal, key, past)
+
+  prove identical(journal.timeline(key).item_at(journal.version), journal.get(key))
 }
 
-proof fn pages_only_show(
+proof fn pages_only_have(
   journal: NumberJournal,
   key: Int,
   cursor: Cursor,
   filter: AnyOf,
-  allowed: Allowed,
+  earlier: Earlier<AnyOf>?,
+  past: Past,
   batch: Batch<Int, Int>,
 ) {
   require journal.is_valid() and cursor.to <= journal.version and journal.can_answer(cursor)
-  require only_shows(journal, key, filter, allowed)
-  require journal.is_page_of(batch, journal.round_for(cursor), filter, none)
+  require only_has(journal, key, past)
+  require journal.is_page_of(batch, journal.round_for(cursor), filter, earlier)
 
   claim every change in batch.changes {
-    if change.key() == key { is_allowed(change, allowed) }
+    if change.key() == key {
+      past.allows(change, filter) and if earlier is none { past.has_matched(filter) }
+    }
   }
 }
 
@@ -404,6 +402,9 @@ fn visible_value(item: Item<Int, Int>?, filter: AnyOf) -> Int? {
   if item is some(found) and filter.wanted.has(found.labels) { found.value } else { none }
 }
 
+// A cursor is partway through its round, or else has the one form that a finished round has.
+spec fn is_orderly(cursor: Cursor) -> Bool { cursor.at < cursor.to or cursor.from == cursor.to }
+
 // What the client holds for a key follows from its cursor, for as long as that can be answered.
 spec fn is_in_step(
   journal: NumberJournal,
@@ -413,7 +414,7 @@ spec fn is_in_step(
   held: Int?,
 ) -> Bool {
   cursor.latest() <= journal.version
-    and (cursor.at < cursor.to or cursor.from == cursor.to)
+    and is_orderly(cursor)
     and if journal.can_answer(cursor) { holds(journal.timeline(key), cursor, filter, held) }
 }
 

@@ -222,8 +222,6 @@ spec fn Progress.holds(self, timeline: Timeline<Int, Int>, held: Int?) -> Bool {
   }
 }
 
-spec fn is_orderly(cursor: Cursor) -> Bool { cursor.at < cursor.to or cursor.from == cursor.to }
-
 spec fn Progress.is_in_step(self, journal: NumberJournal, key: Int, held: Int?) -> Bool {
   @cursor.latest() <= journal.version
     and is_orderly(@cursor)
@@ -319,7 +317,8 @@ proof fn changing_keeps_it(
 }
 
 // Takes the same steps, and returns false if a page has a value that the key hasn't had while it
-// matched the filter of that request, since it was last erased.
+// matched the filter of that request, since it was last erased. A removal has no value, and the
+// promise above shows that it's only of a key that the client holds.
 pub fn named_client_only_sees_its_view(
   history_limit: Size,
   name: Str,
@@ -328,7 +327,7 @@ pub fn named_client_only_sees_its_view(
 ) -> Bool {
   claim result
 
-  var numbers = Numbers.new(history_limit), client: Named? = none, past = List<Item<Int, Int>>()
+  var numbers = Numbers.new(history_limit), client: Named? = none, past = Past {}
   for step in steps {
     // The client's token is still good.
     invariant numbers.is_valid() and if client is some(named) { named.is_known_to(numbers, name) }
@@ -341,24 +340,24 @@ pub fn named_client_only_sees_its_view(
     match step {
       :put(written, item) => {
         numbers.put(written, item.labels, item.value)
-        if written == key { past.push(item) }
+        if written == key { past.add(item) }
       }
       :remove(written) => numbers.remove(written)
       :erase(written) => {
         numbers.erase(written)
-        if written == key { past.clear() }
+        if written == key { past.items.clear() }
       }
       :restart(limit) => numbers = numbers.restarted(limit)
       :read(filter, page_size) => {
         answer = read_named(numbers, name, client, filter, page_size)
-        if answer is some((batch, next)) {
+        if answer is some((batch, _)) {
           proof if progress_with(client, filter) is some(progress) {
-            pages_only_have(numbers.journal, key, progress, past, batch, next.progress)
+            pages_only_have(
+              numbers.journal, key, progress.cursor, filter, progress.earlier, past, batch,
+            )
           }
 
-          if batch.changes.any(
-            change => change.key() == key and not is_from(change, past, filter)
-          ) {
+          if batch.changes.any(change => change.key() == key and not past.allows(change, filter)) {
             return false
           }
         }
@@ -371,54 +370,4 @@ pub fn named_client_only_sees_its_view(
   }
 
   true
-}
-
-fn is_from(change: Change<Int, Int>, past: [Item<Int, Int>], filter: AnyOf) -> Bool {
-  match change {
-    :added(_, value) | :updated(_, value) =>
-      past.any(item => item.value == value and filter.wanted.has(item.labels))
-    :removed(_) => true  // The proof above shows that the client holds the key.
-  }
-}
-
-// In every view that can still be worked out, the key has one of these items, or none.
-spec fn only_has(journal: NumberJournal, key: Int, past: [Item<Int, Int>]) -> Bool {
-  every version: Int {
-    if journal.horizon <= version <= journal.version
-        and journal.timeline(key).item_at(version) is some(item) {
-      past.has(item)
-    }
-  }
-}
-
-proof fn writes_only_add(
-  journal: NumberJournal,
-  before: NumberJournal,
-  key: Int,
-  past: [Item<Int, Int>],
-  past_before: [Item<Int, Int>],
-) {
-  require journal.is_valid() and journal.continues(before) and only_has(before, key, past_before)
-  require not journal.has_values(key) or every item in past_before { past.has(item) }
-  require if journal.get(key) is some(item) { past.has(item) }
-
-  claim only_has(journal, key, past)
-
-  prove identical(journal.timeline(key).item_at(journal.version), journal.get(key))
-}
-
-proof fn pages_only_have(
-  journal: NumberJournal,
-  key: Int,
-  progress: Progress,
-  past: [Item<Int, Int>],
-  batch: Batch<Int, Int>,
-  next: Progress,
-) {
-  require journal.is_valid() and only_has(journal, key, past) and past.size <= 1 << 48
-  require progress.is_covered_by(journal) and progress.leads_to(next, batch, journal)
-
-  claim every change in batch.changes {
-    if change.key() == key { is_from(change, past, progress.filter) }
-  }
 }
