@@ -1,6 +1,9 @@
-// Proves the package's promise, for any run of writes, page reads and restarts. This file isn't a
-// public module, so users can't import it.
-part proved_named
+// The package's promises, for any run of writes, page reads and restarts. Each `pub fn` here is
+// one, and proved_named.stet has those for named requests. The clients that they drive are in
+// proved_clients.stet, and their invariants and lemmas are in proved_lemmas.stet.
+//
+// This isn't a public module, so users can't import it.
+part proved_clients, proved_lemmas, proved_named
 
 import bytes { Bytes }
 import ./changes { Collection }
@@ -23,46 +26,6 @@ pub AnyOf is Filter {
 
 // A restart is a restore with a history limit, but without the trip through bytes.
 pub type Step = put(Int, Item<Int, Int>) | remove(Int) | erase(Int) | restart(Size) | read(PageSize)
-
-// A client sends only its token. The other two fields tell the proofs what that holds.
-type Client { token: Text? = none, issued: Version = 0, cursor: Cursor = start }
-
-spec fn Client.is_known_to(self, numbers: Numbers, filter: AnyOf) -> Bool {
-  @cursor.latest() <= @issued <= numbers.journal.version
-    and if @token is some(token) {
-      numbers.signer.is_token(token, @issued, @cursor, bytes.written(filter))
-    } else {
-      @cursor == start
-    }
-}
-
-// Asks for a page and keeps its token, or else starts over and returns none.
-fn Client.read(
-  edit self,
-  numbers: Numbers,
-  filter: AnyOf,
-  page_size: PageSize,
-) -> Batch<Int, Int>? {
-  proved require numbers.is_valid() and @is_known_to(numbers, filter)
-
-  claim @is_known_to(numbers, filter)
-  claim (result is not none) == numbers.journal.can_answer(old @cursor)
-  claim if result is some(batch) {
-    numbers.journal.is_page_of(batch, numbers.journal.round_for(old @cursor), filter, none)
-      and @cursor == batch.cursor
-  } else {
-    @cursor == start
-  }
-
-  :page(page) = numbers.changes_since(@token, filter, page_size) else {
-    self = Client {}
-    return none
-  }
-
-  cursor = numbers.journal.read_page(@cursor, filter, page_size)?.cursor else start
-  self = Client { token: page.token, issued: numbers.journal.version, cursor }
-  Batch { changes: page.changes, cursor, has_more: page.has_more }
-}
 
 // Takes the steps with a collection, a plain map and a client, and watches one key. Returns false
 // if the client is told something untrue about it, or after a last page holds anything but what the
@@ -307,81 +270,9 @@ pub fn any_restart_is_safe(take numbers: Numbers, history_limit: Size) {
   _ = numbers.restarted(history_limit)
 }
 
-// Just the last `missed` of these removals came after the client left.
-spec fn has_missed(removals: [Int], left: Int, missed: Int) -> Bool {
-  0 <= missed <= removals.size
-    and every i, version in removals { (version > left) == (i >= removals.size - missed) }
-}
+// The promises judge a client's pages by the rest of this file.
 
-// What has been put at a key: each item since it was last erased, and all the labels it ever had.
-data Past { items: List<Item<Int, Int>> = [], labels: Set<Int> = Set() }
-
-fn Past.add(edit self, item: Item<Int, Int>) {
-  @items.push(item)
-  @labels.add(item.labels)
-}
-
-fn Past.has_matched(self, filter: AnyOf) -> Bool { filter.wanted.any(label => @labels.has(label)) }
-
-// The change has no value, or one that the key had while it matched the filter.
-fn Past.allows(self, change: Change<Int, Int>, filter: AnyOf) -> Bool {
-  match change {
-    :added(_, value) | :updated(_, value) =>
-      @items.any(item => item.value == value and filter.wanted.has(item.labels))
-    :removed(_) => true
-  }
-}
-
-// In every view that can still be worked out, the key only has an item and labels from its past.
-spec fn only_has(journal: NumberJournal, key: Int, past: Past) -> Bool {
-  timeline = journal.timeline(key)
-  every version: Int {
-    if journal.horizon <= version <= journal.version {
-      (if timeline.item_at(version) is some(item) { past.items.has(item) })
-        and if timeline.labels_at(version) is some(labels) { past.labels.has(labels) }
-    }
-  }
-}
-
-proof fn writes_only_add(
-  journal: NumberJournal,
-  before: NumberJournal,
-  key: Int,
-  past: Past,
-  past_before: Past,
-) {
-  require journal.is_valid() and journal.continues(before) and only_has(before, key, past_before)
-  require not journal.has_values(key) or every item in past_before.items { past.items.has(item) }
-  require every labels in past_before.labels { past.labels.has(labels) }
-  require if journal.get(key) is some(item) {
-    past.items.has(item) and past.labels.has(item.labels)
-  }
-
-  claim only_has(journal, key, past)
-
-  prove identical(journal.timeline(key).item_at(journal.version), journal.get(key))
-}
-
-proof fn pages_only_have(
-  journal: NumberJournal,
-  key: Int,
-  cursor: Cursor,
-  filter: AnyOf,
-  earlier: Earlier<AnyOf>?,
-  past: Past,
-  batch: Batch<Int, Int>,
-) {
-  require journal.is_valid() and cursor.to <= journal.version and journal.can_answer(cursor)
-  require only_has(journal, key, past)
-  require journal.is_page_of(batch, journal.round_for(cursor), filter, earlier)
-
-  claim every change in batch.changes {
-    if change.key() == key {
-      past.allows(change, filter) and if earlier is none { past.has_matched(filter) }
-    }
-  }
-}
-
+// A client is only told to add what it doesn't hold, and to update or remove what it does.
 fn is_truthful(change: Change<Int, Int>?, held: Int?) -> Bool {
   match change {
     none => true
@@ -402,87 +293,21 @@ fn visible_value(item: Item<Int, Int>?, filter: AnyOf) -> Int? {
   if item is some(found) and filter.wanted.has(found.labels) { found.value } else { none }
 }
 
-// A cursor is partway through its round, or else has the one form that a finished round has.
-spec fn is_orderly(cursor: Cursor) -> Bool { cursor.at < cursor.to or cursor.from == cursor.to }
+// What has been put at a key: each item since it was last erased, and all the labels it ever had.
+data Past { items: List<Item<Int, Int>> = [], labels: Set<Int> = Set() }
 
-// What the client holds for a key follows from its cursor, for as long as that can be answered.
-spec fn is_in_step(
-  journal: NumberJournal,
-  key: Int,
-  cursor: Cursor,
-  filter: AnyOf,
-  held: Int?,
-) -> Bool {
-  cursor.latest() <= journal.version
-    and is_orderly(cursor)
-    and if journal.can_answer(cursor) { holds(journal.timeline(key), cursor, filter, held) }
+fn Past.add(edit self, item: Item<Int, Int>) {
+  @items.push(item)
+  @labels.add(item.labels)
 }
 
-// The client has the key if its cursor says so. Once the latest write has been read, the client has
-// its value.
-spec fn holds(timeline: Timeline<Int, Int>, cursor: Cursor, filter: AnyOf, held: Int?) -> Bool {
-  (held is not none) == timeline.is_held_by(cursor, filter)
-    and if timeline.is_read_by(cursor)
-        and timeline.current() is some(item)
-        and held is some(value) {
-          value == item.value
-        }
-}
+fn Past.has_matched(self, filter: AnyOf) -> Bool { filter.wanted.any(label => @labels.has(label)) }
 
-proof fn writes_keep_it_in_step(
-  journal: NumberJournal,
-  before: NumberJournal,
-  key: Int,
-  cursor: Cursor,
-  filter: AnyOf,
-  held: Int?,
-) {
-  require journal.is_valid() and before.is_valid() and journal.continues(before)
-  require is_in_step(before, key, cursor, filter, held)
-
-  claim is_in_step(journal, key, cursor, filter, held)
-}
-
-proof fn pages_keep_it_in_step(
-  journal: NumberJournal,
-  key: Int,
-  cursor: Cursor,
-  filter: AnyOf,
-  held: Int?,
-  batch: Batch<Int, Int>,
-  change: Change<Int, Int>?,
-) {
-  require journal.is_valid() and journal.can_answer(cursor)
-  require is_in_step(journal, key, cursor, filter, held)
-  require journal.is_page_of(batch, journal.round_for(cursor), filter, none)
-  require change == batch.changes.first_where(each => each.key() == key)
-
-  claim is_truthful(change, held) and batch.changes.count(each => each.key() == key) <= 1
-  claim is_in_step(journal, key, batch.cursor, filter, applied(change, held))
-  claim batch.has_more or applied(change, held) == visible_value(journal.get(key), filter)
-
-  round = journal.round_for(cursor)
-  timeline = journal.timeline(key)
-
-  reading_keeps_it(timeline, key, round, batch.cursor, filter, held, change)
-}
-
-proof fn reading_keeps_it(
-  timeline: Timeline<Int, Int>,
-  key: Int,
-  round: Cursor,
-  next: Cursor,
-  filter: AnyOf,
-  held: Int?,
-  change: Change<Int, Int>?,
-) {
-  require timeline.is_valid() and holds(timeline, round, filter, held)
-  require journal.is_later_in(next, round) and next.to_erased >= round.to_erased
-  require next.at == round.at or timeline.erased_at(round.to) <= next.to_erased
-  require change == timeline.change_between(key, round, next, filter, none)
-
-  claim is_truthful(change, held) and holds(timeline, next, filter, applied(change, held))
-  claim if timeline.written <= next.at and next.at == next.to {
-    applied(change, held) == visible_value(timeline.current(), filter)
+// The change has no value, or one that the key had while it matched the filter.
+fn Past.allows(self, change: Change<Int, Int>, filter: AnyOf) -> Bool {
+  match change {
+    :added(_, value) | :updated(_, value) =>
+      @items.any(item => item.value == value and filter.wanted.has(item.labels))
+    :removed(_) => true
   }
 }
