@@ -142,6 +142,7 @@ pub fn erased_items_are_gone(
     invariant numbers.is_valid()
     invariant was_put or not numbers.journal.timeline(key).remembers(item)
 
+    spec before = numbers.journal
     match step {
       :put(written, new) => {
         numbers.put(written, new.labels, new.value)
@@ -155,6 +156,9 @@ pub fn erased_items_are_gone(
       :restart(limit) => numbers = numbers.restarted(limit)
       :read(_) => {}
     }
+
+    // Without this, the proof needs the longer search.
+    proof writes_remember_nothing_else(numbers.journal, before, key, item)
   }
 
   (numbers, was_put)

@@ -239,6 +239,22 @@ proof fn pages_only_have(
   }
 }
 
+// A key only comes to remember an item by that becoming its current one.
+proof fn writes_remember_nothing_else(
+  journal: NumberJournal,
+  before: NumberJournal,
+  key: Int,
+  item: Item<Int, Int>,
+) {
+  require journal.only_adds_current(before)
+
+  claim if journal.timeline(key).remembers(item) {
+    journal.has_values(key)
+      and (before.timeline(key).remembers(item)
+        or (journal.get(key) == item and before.get(key) != item))
+  }
+}
+
 // Just the last `missed` of these removals came after the client left.
 spec fn has_missed(removals: [Int], left: Int, missed: Int) -> Bool {
   0 <= missed <= removals.size
