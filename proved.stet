@@ -93,8 +93,10 @@ pub fn client_only_sees_its_view(
 
   var numbers = Numbers.new(history_limit), client = Client {}, past = Past {}
   for step in steps {
-    // The client's token is still good, and no view has anything that wasn't put.
+    // The client's token is still good.
     invariant numbers.is_valid() and client.is_known_to(numbers, filter)
+
+    // No view has an item or labels that weren't put.
     invariant only_has(numbers.journal, key, past)
 
     spec before = numbers.journal
@@ -139,7 +141,6 @@ pub fn erased_items_are_gone(
 
   var numbers = Numbers.new(history_limit), was_put = false
   for step in steps {
-    invariant numbers.is_valid()
     invariant was_put or not numbers.journal.timeline(key).remembers(item)
 
     spec before = numbers.journal

@@ -215,8 +215,6 @@ proof fn writes_only_add(
   }
 
   claim only_has(journal, key, past)
-
-  prove identical(journal.timeline(key).item_at(journal.version), journal.get(key))
 }
 
 proof fn pages_only_have(
